@@ -1,0 +1,56 @@
+// The game's assets. They're numbered in alphabetical order, and other modules use those numbers.
+import ./disc { ByteCount, Sectors, sector_bytes }
+
+pub data Asset { name: Text, bytes: ByteCount }
+
+// An empty asset takes a sector too, so that no two copies start at the same place.
+pub fn Asset.sectors(self) -> Sectors {
+  claim result >= 1 and result * sector_bytes >= @bytes
+  claim result == 1 or (result - 1) * sector_bytes < @bytes
+
+  max(@bytes.ceil_div(sector_bytes), 1)
+}
+
+pub type Catalog { pub readonly assets: List<Asset>, numbers: Map<Text, u32> }
+  claim every i in 1..@assets.size { @assets[i - 1].name <= @assets[i].name }
+
+pub type CatalogError = bad_line(Int) | listed_twice(Text)
+
+CatalogError is Shown {
+  fn text(self) -> Text {
+    match self {
+      :bad_line(line) => "line {line}: expected a size in bytes (under 8 TiB), a space and a name"
+      :listed_twice(name) => "{name} is listed twice"
+    }
+  }
+}
+
+pub fn Catalog.new(take assets: List<Asset>) -> Catalog {
+  assets.sort_by(asset => asset.name[..])
+  var numbers = Map<Text, u32>()
+  for number, asset in assets {
+    if numbers.has(asset.name) { fail CatalogError.listed_twice(asset.name) }
+    numbers[asset.name] = u32(number)
+  }
+
+  Catalog { assets, numbers }
+}
+
+pub fn Catalog.find(self, name: Str) -> u32? { @numbers.get(name) }
+
+// Reads lines such as "4096 maps/cave.bsp", and skips blank ones.
+pub fn parse_sizes(text: Str) -> Catalog {
+  var assets = List<Asset>()
+  for index, line in text.lines() {
+    if line.is_blank() { continue }
+    assets.push(parse_asset(line) else fail CatalogError.bad_line(index + 1))
+  }
+
+  Catalog(assets)
+}
+
+fn parse_asset(line: Str) -> Asset? {
+  (digits, some(name)) = line.cut(' ') else return none
+  if name.is_blank() { return none }
+  Asset { name, bytes: try ByteCount.of(try digits.parse_digits(10)) }
+}
