@@ -1,0 +1,58 @@
+// Small generated games, and a slow model of the disc that shares no logic with the program.
+import ./catalog { Asset, Catalog }
+import ./disc { Disc }
+import ./game { Game }
+import ./traces { Traces }
+
+// With only a few assets and sizes, levels share assets and distances often tie.
+pub const asset_count = 6
+pub type Pick = u32 where it < asset_count
+pub type Bytes = Int where 0 <= it <= 9000
+pub type Cost = Int where 0 <= it <= 20
+
+pub data Sample { sizes: [Bytes; asset_count], levels: List<List<Pick>>, seek: Cost, travel: Cost }
+
+pub fn Sample.game(self, disc_sectors: u16 = 60_000) -> Game {
+  var traces = Traces()
+  for level in @levels { traces.add("level", level.map(asset => u32(asset))) }
+
+  assets = List.filled_by(asset_count, i => Asset { name: "{i}", bytes: @sizes[i] })
+  disc = Disc { sectors: disc_sectors, seek: @seek, travel: @travel, transfer: 3 }
+  Game(Catalog(assets), traces, disc)
+}
+
+// Returns the picks, followed by any assets that they leave out.
+pub fn complete_order(picks: [Pick]) -> List<u32> {
+  var order = picks.map(asset => u32(asset))
+  for asset in 0..asset_count { order.push_unique(u32(asset)) }
+  order
+}
+
+pub fn model_sectors(game: Game, asset: u32) -> Int {
+  bytes = game.catalog.assets[asset].bytes
+  if bytes == 0 { 1 } else { (bytes + 2047) / 2048 }
+}
+
+// Looks through the whole disc for each read.
+pub fn model_time(game: Game, order: [u32]) -> Int {
+  var time = 0
+  for level in game.traces.levels {
+    var head = 0
+    for wanted in game.traces.reads[level.start..level.end] {
+      var start = 0, best = -1_000_000_000
+      for asset in order {
+        if asset == wanted and (start - head).abs() <= (best - head).abs() { best = start }
+        start += model_sectors(game, asset)
+      }
+
+      if best != head {
+        time += game.disc.seek + game.disc.travel * (best - head).abs()
+      }
+
+      time += game.disc.transfer * model_sectors(game, wanted)
+      head = best + model_sectors(game, wanted)
+    }
+  }
+
+  time
+}

@@ -1,0 +1,43 @@
+// Plays the traces against a layout. The head always rests at the start of a slot, or at the end of
+// the row, so a slot's number says where it is.
+import ./disc { Disc }
+import ./game { Game }
+import ./layout { Layout }
+
+pub data Tally { seeks: Int = 0, sectors_crossed: Int = 0, sectors_read: Int = 0 }
+
+pub fn Tally.time(self, disc: Disc) -> Int {
+  @seeks * disc.seek + @sectors_crossed * disc.travel + @sectors_read * disc.transfer
+}
+
+// Calls visit for each of a level's reads, with where the head was and the slot that it opened.
+inline fn follow(layout: Layout, reads: [u32], visit: fn(Int, Int)) {
+  var head = 0
+  for asset in reads {
+    is_next = head < layout.order.size and layout.order[head] == asset
+    slot = if is_next { head } else { layout.nearest(asset, layout.starts[head]) }
+    visit(head, slot)
+    head = slot + 1
+  }
+}
+
+pub fn load_level(layout: Layout, reads: [u32]) -> Tally {
+  var tally = Tally {}
+  follow(layout, reads, (head, slot) => {
+    tally.seeks += Int(head != slot)
+    tally.sectors_crossed += layout.distance(head, slot)
+    tally.sectors_read += layout.sectors_in(slot)
+  })
+
+  tally
+}
+
+// The total for all the levels, in nanoseconds. This is what the planner lowers.
+pub fn load_time(game: Game, layout: Layout) -> Int {
+  var total = 0
+  for level in game.traces.levels {
+    total += load_level(layout, game.reads_of(level)).time(game.disc)
+  }
+
+  total
+}
