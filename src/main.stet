@@ -1,17 +1,13 @@
-// The command line. The other modules have the logic.
+// The commands. They read the files, and leave the logic to the other modules.
 import cli
 import io
 import system
 import ./catalog { Catalog, parse_sizes }
+import ./game { Game }
+import ./options { Options, Plan }
+import ./planner
+import ./report
 import ./traces { Traces, parse_trace }
-
-// Lays out game assets on a slow disc, so that levels load with little seeking.
-type Command =
-  | plan(sizes: cli.File, traces: TraceFiles)  // plan from a list of sizes, and compare load times
-
-Command is cli.Cli
-
-type TraceFiles = List<cli.File> where it.size > 0
 
 // A problem with what a file holds.
 data BadFile { name: Text, problem: Text }
@@ -44,21 +40,22 @@ fn read_traces(files: [cli.File], catalog: Catalog) -> Traces {
   traces
 }
 
-fn plan(sizes: cli.File, trace_files: [cli.File]) {
+fn plan(sizes: cli.File, trace_files: [cli.File], how: Plan, options: Options) {
   catalog = read_sizes(sizes)
-  traces = read_traces(trace_files, catalog)
-  Console.print("{catalog.assets.size} assets, {traces.reads.size} reads")
+  game = Game(catalog, read_traces(trace_files, catalog), options.disc(how.disc.bytes))
+  layout = planner.plan(game)
+  io.write_stdout("{report.summary(game, layout)}\n{report.comparison(game, layout)}")
 }
 
-fn run(command: Command) {
-  match command {
-    :plan(sizes, traces) => plan(sizes, traces)
+fn run(options: Options) {
+  match options.command {
+    :plan(sizes, traces, how) => plan(sizes, traces, how, options)
   }
 }
 
 fn main() -> u8 {
-  command = cli.read<Command>("discplan") catch e { return cli.report(e) }
-  run(command) catch e {
+  options = cli.read<Options>("discplan") catch e { return cli.report(e) }
+  run(options) catch e {
     message = match e {
       io.Error(failure) => failure.unquoted()
       else => "{e}"

@@ -16,9 +16,37 @@ fn refusal(message: Str) -> CommandResult {
   CommandResult { exit_code: 1, stderr: "discplan: {message}\n" }
 }
 
-test "plan reads the sizes and the traces" with scenarios {
+// A seek takes a second, crossing a sector 10 ms, and reading one 1 ms.
+const drive = "--seek 1s --travel 10000000 --speed 2048000"
+
+// The times were worked out by hand. The disc has no room to spare.
+test "plan compares the load times" with scenarios {
   with_game(() => {
-    expect run_command("plan sizes cave town") == CommandResult { stdout: "6 assets, 6 reads\n" }
+    expected = """
+      6 assets and 0 duplicates take 14 of the disc's 14 sectors.
+
+      level  alphabetical  seeks  planned  seeks   saved
+      cave        2.086 s      2  0.006 s      0   99.7%
+      town        2.147 s      2  3.217 s      3  -49.8%
+      total       4.233 s      4  3.223 s      3   23.9%
+
+      """
+    expect run_command("plan sizes cave town --disc 28K {drive}")
+      == CommandResult { stdout: expected }
+  })
+}
+
+test "a disc that's a byte too small is refused" with scenarios {
+  with_game(() => {
+    expect run_command("plan sizes cave --disc 28671")
+      == refusal("the assets and their directory need 14 sectors, and the disc has 13")
+  })
+}
+
+test "an option that's out of range is refused" with scenarios {
+  option = each("--disc 0", "--disc 8T", "--disc big", "--speed 0", "--seek=-1s", "--travel -1")
+  with_game(() => {
+    expect run_command("plan sizes cave {option}").exit_code == 2
   })
 }
 

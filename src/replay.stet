@@ -10,6 +10,12 @@ pub fn Tally.time(self, disc: Disc) -> Int {
   @seeks * disc.seek + @sectors_crossed * disc.travel + @sectors_read * disc.transfer
 }
 
+pub fn Tally.add(edit self, other: Tally) {
+  @seeks += other.seeks
+  @sectors_crossed += other.sectors_crossed
+  @sectors_read += other.sectors_read
+}
+
 // Calls visit for each of a level's reads, with where the head was and the slot that it opened.
 inline fn follow(layout: Layout, reads: [u32], visit: fn(Int, Int)) {
   var head = 0

@@ -1,0 +1,57 @@
+// The command line.
+import cli
+import settings
+import ./disc { ByteCount, Disc, Nanoseconds, sector_bytes }
+
+pub type Command =
+  | plan(sizes: cli.File, traces: TraceFiles, Plan)  // plan from a list of sizes, and compare times
+
+pub data Plan {
+  disc: Amount = Amount { bytes: 700 << 20 },  // the disc's size
+}
+
+// Lays out game assets on a slow disc, so that levels load with little seeking.
+pub data Options {
+  seek: SeekTime = 100ms,                        // the time to move the head at all
+  travel: Nanoseconds = 500,                     // nanoseconds more for each sector that it crosses
+  speed: Amount = Amount { bytes: 1200 << 10 },  // bytes read in a second
+  command: Command,
+}
+
+pub Options is cli.Cli {
+  seek as "--seek TIME", travel as "--travel NS", speed as "--speed SIZE", command as "COMMAND"
+}
+
+Plan is cli.Cli { disc as "--disc SIZE" }
+
+pub type TraceFiles = List<cli.File> where it.size > 0
+pub type SeekTime = Duration where 0s <= it <= 1h, "has to be from 0s to 1h"
+
+// A number of bytes, such as 4096 or 700M.
+pub data Amount { bytes: ByteCount } where bytes > 0
+
+Amount is Shown {
+  fn text(self) -> Text {
+    if @bytes % (1 << 20) == 0 { return "{@bytes >> 20}M" }
+    if @bytes % (1 << 10) == 0 { "{@bytes >> 10}K" } else { "{@bytes}" }
+  }
+}
+
+Amount is FromText {
+  misfit = "has to be a size such as 700M, above 0 and under 8T"
+
+  fn read(text: Str) -> Amount? {
+    bytes = try ByteCount.of(try settings.SizeBase.binary.parse_size(text))
+    if bytes == 0 { none } else { Amount { bytes } }
+  }
+}
+
+// Part of a sector is of no use, so the size is rounded down.
+pub fn Options.disc(self, size: ByteCount) -> Disc {
+  Disc {
+    sectors: size / sector_bytes,
+    seek: @seek.micros() * 1000,
+    travel: @travel,
+    transfer: (sector_bytes * 1_000_000_000).ceil_div(@speed.bytes),
+  }
+}

@@ -1,0 +1,50 @@
+import ./catalog { parse_sizes }
+import ./disc { Disc, Sectors }
+import ./model { Sample, asset_count, complete_order, model_sectors, model_time }
+import ./traces { Traces, parse_trace }
+
+// Each level is a list of names with spaces between them.
+fn game_of(sizes: Str, levels: [Str], sectors: Sectors) -> Game {
+  catalog = parse_sizes(sizes)
+  var traces = Traces()
+  for level in levels {
+    traces.add("level", parse_trace(level.replace(" ", "\n"), catalog))
+  }
+
+  Game(catalog, traces, Disc { sectors, seek: 1000, travel: 1, transfer: 1 })
+}
+
+fn planned_names(game: Game) -> Text {
+  plan(game).order.map(asset => game.catalog.assets[asset].name).join(" ")
+}
+
+test "the assets have to fit, with their directory" {
+  sizes = "2049 a\n1 b"
+  expect planned_names(game_of(sizes, ["b a"], 4)) == "b a"
+  expect plan(game_of(sizes, ["b a"], 3)) fails DoesNotFit { needed: 4, available: 3 }
+}
+
+test "alphabetical order is kept if the chains would be slower" {
+  // The chain is b a, but most levels start with a, which is best left under the head.
+  expect planned_names(game_of("1 a\n1 b", ["b a", "a", "a", "a"], 3)) == "a b"
+}
+
+test "a game may have no assets or no reads" {
+  expect planned_names(game_of("", [""], 1)) == ""
+  expect planned_names(game_of("1 b\n1 a", [""], 9)) == "a b"
+}
+
+// The directory of a game this small takes one sector.
+fn model_volume_sectors(game: Game, order: [u32]) -> Int {
+  1 + order.sum(asset => model_sectors(game, asset))
+}
+
+test "a plan keeps the rules, by the model" (sample: Sample, spare: u8) {
+  plain = complete_order([])
+  game = sample.game(u16(model_volume_sectors(sample.game(), plain) + spare))
+  order = plan(game).order
+
+  expect model_volume_sectors(game, order) <= game.disc.sectors
+  for asset in 0..asset_count { expect order.has(u32(asset)) }
+  expect model_time(game, order) <= model_time(game, plain)
+}
