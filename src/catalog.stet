@@ -11,7 +11,12 @@ pub fn Asset.sectors(self) -> Sectors {
   max(@bytes.ceil_div(sector_bytes), 1)
 }
 
-pub type Catalog { pub readonly assets: List<Asset>, numbers: Map<Text, u32> }
+pub type Catalog {
+  pub readonly assets: List<Asset>,
+  pub readonly name_bytes: Int,
+  numbers: Map<Text, u32>,
+}
+  claim @name_bytes == @assets.sum(asset => asset.name.size)
   claim every i in 1..@assets.size { @assets[i - 1].name <= @assets[i].name }
 
 pub type CatalogError = bad_line(Int) | listed_twice(Text)
@@ -33,7 +38,8 @@ pub fn Catalog.new(take assets: List<Asset>) -> Catalog {
     numbers[asset.name] = u32(number)
   }
 
-  Catalog { assets, numbers }
+  name_bytes = assets.sum(asset => asset.name.size)
+  Catalog { assets, name_bytes, numbers }
 }
 
 pub fn Catalog.find(self, name: Str) -> u32? { @numbers.get(name) }

@@ -14,14 +14,13 @@ import ./catalog { Catalog }
 import ./disc { sector_bytes }
 
 pub const header_bytes = 24
-pub const bytes_per_copy = 4
+const bytes_per_copy = 4
 const bytes_per_asset = 12
 const checksum_bytes = 4
 
 pub fn size_in_bytes(catalog: Catalog, copies: Size) -> Int {
-  var size = header_bytes + copies * bytes_per_copy + checksum_bytes
-  for asset in catalog.assets { size += bytes_per_asset + asset.name.size }
-  size
+  asset_bytes = catalog.assets.size * bytes_per_asset + catalog.name_bytes
+  header_bytes + asset_bytes + copies * bytes_per_copy + checksum_bytes
 }
 
 pub fn size_in_sectors(catalog: Catalog, copies: Size) -> Int {

@@ -36,6 +36,14 @@ test "plan compares the load times" with scenarios {
   })
 }
 
+test "one spare sector goes to the font" with scenarios {
+  with_game(() => {
+    report = run_command("plan sizes cave town --disc 30K {drive}").stdout
+    expect report.starts_with("6 assets and 1 duplicate take 15 of the disc's 15 sectors.\n")
+    expect report.ends_with("total       4.233 s      4  1.073 s      1  74.7%\n")
+  })
+}
+
 test "a disc that's a byte too small is refused" with scenarios {
   with_game(() => {
     expect run_command("plan sizes cave --disc 28671")

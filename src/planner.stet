@@ -3,7 +3,14 @@ import ./chains { chained_order }
 import ./directory { volume_sectors }
 import ./game { Game }
 import ./layout { Layout, alphabetical }
+import ./offers { Offer, best_offers, order_with }
 import ./replay { load_time }
+
+// How many replays a round may spend on finding the good offers among bad ones.
+const max_trials = 16
+
+// Once space is free, planning ends with the first round that saves no more than one part in this.
+const least_gain = 10_000
 
 pub data DoesNotFit { needed: Int, available: Int }
 
@@ -13,11 +20,51 @@ DoesNotFit is Shown {
   }
 }
 
+// A layout with its total load time.
+type Timed { layout: Layout, time: Int }
+
+fn timed(game: Game, take layout: Layout) -> Timed {
+  time = load_time(game, layout)
+  Timed { layout, time }
+}
+
 pub fn plan(game: Game) -> Layout {
-  plain = alphabetical(game.catalog)
-  needed = volume_sectors(game.catalog, plain.order)
+  var best = timed(game, alphabetical(game.catalog))
+  needed = volume_sectors(game.catalog, best.layout.order)
   if needed > game.disc.sectors { fail DoesNotFit { needed, available: game.disc.sectors } }
 
-  chained = Layout(game.catalog, chained_order(game.traces, game.catalog.assets.size))
-  if load_time(game, chained) <= load_time(game, plain) { chained } else { plain }
+  chained = timed(game, Layout(game.catalog, chained_order(game.traces, game.catalog.assets.size)))
+  if chained.time <= best.time { best = chained }
+
+  // Space is sold as in a falling auction, so that the best uses of it come first. The price is in
+  // nanoseconds saved for each sector.
+  var price = game.disc.seek_time(best.layout.sectors())
+  loop {
+    before = best.time
+    add_duplicates(game, edit best, price)
+    if price == 0 and before - best.time <= before / least_gain { break }
+    price /= 2
+  }
+
+  best.layout
+}
+
+// Tries all the offers at once. If a batch doesn't lower the load time, it tries each half.
+fn add_duplicates(game: Game, edit best: Timed, price: Int) {
+  start = copy best.layout
+  offers = best_offers(game, start, price)
+  if offers.is_empty() { return }
+
+  var accepted = List<Offer>(), batches: List<(Int, Int)> = [(0, offers.size)]
+  for _ in 0..max_trials {
+    (from, to) = batches.pop() else break
+    proposed = accepted + offers[from..to]
+    trial = timed(game, Layout(game.catalog, order_with(game, start, proposed)))
+    if trial.time < best.time {
+      (best, accepted) = (trial, proposed)
+    } else if to - from > 1 {
+      middle = (from + to) / 2
+      batches.extend([(middle, to), (from, middle)])
+    }
+  }
 }

@@ -34,6 +34,39 @@ test "a game may have no assets or no reads" {
   expect planned_names(game_of("1 b\n1 a", [""], 9)) == "a b"
 }
 
+test "an asset that two levels share is copied into each, if there's room" {
+  sizes = "1 a\n1 b\n1 c\n1 d\n1 x"
+  levels: List<Str> = ["a x b", "c x d"]
+  expect planned_names(game_of(sizes, levels, 6)) == "a x b c d"
+  expect planned_names(game_of(sizes, levels, each(7, 1000))) == "a x b c x d"
+}
+
+test "a shared run is copied whole" {
+  game = game_of("1 a\n1 b\n1 c\n1 d\n1 x\n1 y\n1 z", ["a x y z b", "c x y z d"], 11)
+  expect planned_names(game) == "a x y z b c x y z d"
+}
+
+test "scarce space goes to small assets before a large one" {
+  sizes = "1 a\n1 b\n1 c\n1 d\n1 e\n1 f\n1 g\n1 h\n4096 large\n1 x\n1 y"
+  levels: List<Str> = ["a large x y b", "c large d", "e x f", "g y h"]
+  expect planned_names(game_of(sizes, levels, 15)) == "a large x y b c d e x f g y h"
+}
+
+test "scarce space goes to the copy that's read the most" {
+  sizes = "1 a\n1 b\n1 c\n1 d\n1 e\n1 f\n1 x\n1 y"
+  levels: List<Str> = ["a x y b", "a x y b", "a x y b", "c x d", "e y f", "e y f"]
+  expect planned_names(game_of(sizes, levels, 10)) == "a x y b c d e y f"
+}
+
+test "a copy's entry in the directory has to fit too" {
+  // With five copies, these names fill the directory's first sector exactly.
+  x = "x".repeat(1936)
+  sizes = "1 a\n1 b\n1 c\n1 d\n1 {x}"
+  (first, second) = ("a {x} b", "c {x} d")
+  expect plan(game_of(sizes, [first, second], each(6, 7))).order.size == 5
+  expect plan(game_of(sizes, [first, second], 8)).order.size == 6
+}
+
 // The directory of a game this small takes one sector.
 fn model_volume_sectors(game: Game, order: [u32]) -> Int {
   1 + order.sum(asset => model_sectors(game, asset))

@@ -47,3 +47,32 @@ pub fn load_time(game: Game, layout: Layout) -> Int {
 
   total
 }
+
+// A record of one replay, from which the planner works out what a change would save.
+pub data Route {
+  heads: List<u32>,      // for each read, where the head was
+  slots: List<u32>,      // for each read, the slot that it opened
+  crossings: List<Int>,  // for each slot, how many seeks passed over it, and a 0 for the row's end
+}
+
+pub fn Route.new(game: Game, layout: Layout) -> Route {
+  var heads = List<u32>(), slots = List<u32>(), crossings = List.filled(layout.starts.size, 0)
+  for level in game.traces.levels {
+    follow(layout, game.reads_of(level), (head, slot) => {
+      heads.push(u32(head))
+      slots.push(u32(slot))
+      crossings[min(head, slot)] += 1
+      crossings[max(head, slot)] -= 1
+    })
+  }
+
+  for slot in 1..crossings.size { crossings[slot] += crossings[slot - 1] }
+
+  Route { heads, slots, crossings }
+}
+
+pub fn Route.is_seek(self, read: Int) -> Bool { @heads[read] != @slots[read] }
+
+// Whether there's such a read, in the same level as the one before it. Only a level's first read
+// finds the head at slot 0.
+pub fn Route.goes_on_to(self, read: Int) -> Bool { read < @heads.size and @heads[read] != 0 }

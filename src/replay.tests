@@ -14,3 +14,11 @@ test "load times agree with the model" (sample: Sample, picks: List<Pick>) {
   order = complete_order(picks)
   expect load_time(game, Layout(game.catalog, order)) == model_time(game, order)
 }
+
+test "a route has each read's move, and the slots that seeks pass over" {
+  game = Sample { sizes: [1; 6], levels: [[2, 3, 1], [], [0]], seek: 1, travel: 1 }.game()
+  route = Route(game, Layout(game.catalog, complete_order([])))
+  expect route
+    == Route { heads: [0, 3, 4, 0], slots: [2, 3, 1, 0], crossings: [1, 2, 1, 1, 0, 0, 0] }
+  expect List.filled_by(5, read => route.goes_on_to(read)) == [false, true, true, false, false]
+}
