@@ -1,4 +1,5 @@
 // Small generated games, and a slow model of the disc that shares no logic with the program.
+import random
 import ./catalog { Asset, Catalog }
 import ./disc { Disc }
 import ./game { Game }
@@ -55,4 +56,28 @@ pub fn model_time(game: Game, order: [u32]) -> Int {
   }
 
   time
+}
+
+// How much longer the traces take without one copy, or none if its asset has no other.
+pub fn model_worth(game: Game, order: [u32], slot: Int) -> Int? {
+  var without = copy order
+  asset = without.remove(slot)
+  if without.has(asset) { model_time(game, without) - model_time(game, order) } else { none }
+}
+
+// A game with longer levels than a generated Sample usually has.
+pub fn busy_sample(edit rng: random.Rng) -> Sample {
+  var sample = Sample {
+    sizes: [0; asset_count],
+    levels: [],
+    seek: rng.below(21),
+    travel: rng.below(4),
+  }
+
+  for edit size in sample.sizes { size = rng.below(9001) }
+  for _ in 0..4 {
+    sample.levels.push(List.filled_by(rng.below(12), _ => u32(rng.below(asset_count))))
+  }
+
+  sample
 }

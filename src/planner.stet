@@ -5,11 +5,15 @@ import ./game { Game }
 import ./layout { Layout, alphabetical }
 import ./offers { Offer, best_offers, order_with }
 import ./replay { load_time }
+import ./worth { order_without, useless_copies }
 
 // How many replays a round may spend on finding the good offers among bad ones.
 const max_trials = 16
 
-// Once space is free, planning ends with the first round that saves no more than one part in this.
+// How many batches of useless copies are dropped in each round, to free their space for the next.
+const drops_per_round = 2
+
+// A round has stalled if it saves no more than one part in this many.
 const least_gain = 10_000
 
 pub data DoesNotFit { needed: Int, available: Int }
@@ -42,9 +46,19 @@ pub fn plan(game: Game) -> Layout {
   loop {
     before = best.time
     add_duplicates(game, edit best, price)
-    if price == 0 and before - best.time <= before / least_gain { break }
-    price /= 2
+    if best.time < before {
+      for _ in 0..drops_per_round {
+        if not drop_useless_copies(game, edit best) { break }
+      }
+    }
+
+    has_stalled = before - best.time <= before / least_gain
+    if has_stalled and price == 0 { break }
+    price /= if has_stalled { 8 } else { 2 }
   }
+
+  // Dropping one copy can make another useless.
+  while drop_useless_copies(game, edit best) {}
 
   best.layout
 }
@@ -56,15 +70,38 @@ fn add_duplicates(game: Game, edit best: Timed, price: Int) {
   if offers.is_empty() { return }
 
   var accepted = List<Offer>(), batches: List<(Int, Int)> = [(0, offers.size)]
-  for _ in 0..max_trials {
-    (from, to) = batches.pop() else break
+  for turn in 0..max_trials {
+    (from, to) = batches.get(turn) else break
     proposed = accepted + offers[from..to]
     trial = timed(game, Layout(game.catalog, order_with(game, start, proposed)))
     if trial.time < best.time {
       (best, accepted) = (trial, proposed)
     } else if to - from > 1 {
       middle = (from + to) / 2
-      batches.extend([(middle, to), (from, middle)])
+      batches.extend([(from, middle), (middle, to)])
     }
   }
+}
+
+// Drops some of the copies that save nothing. Returns false if there are none.
+fn drop_useless_copies(game: Game, edit best: Timed) -> Bool {
+  useless = useless_copies(game, best.layout)
+
+  // Copies that can each go may be missed if they all go, so the batch shrinks until it's harmless.
+  var count = useless.size
+  while count > 0 {
+    trial = timed(game, Layout(game.catalog, order_without(best.layout, useless[..count])))
+    if trial.time <= best.time {
+      best = trial
+      return true
+    }
+
+    if count == 1 {
+      panic("a copy's worth is exact, so one useless copy can always go")
+    }
+
+    count /= 2
+  }
+
+  false
 }

@@ -1,6 +1,9 @@
+import random
 import ./catalog { parse_sizes }
 import ./disc { Disc, Sectors }
-import ./model { Sample, asset_count, complete_order, model_sectors, model_time }
+import ./model {
+  Sample, asset_count, busy_sample, complete_order, model_sectors, model_time, model_worth,
+}
 import ./traces { Traces, parse_trace }
 
 // Each level is a list of names with spaces between them.
@@ -72,7 +75,7 @@ fn model_volume_sectors(game: Game, order: [u32]) -> Int {
   1 + order.sum(asset => model_sectors(game, asset))
 }
 
-test "a plan keeps the rules, by the model" (sample: Sample, spare: u8) {
+fn check_rules(sample: Sample, spare: Int) {
   plain = complete_order([])
   game = sample.game(u16(model_volume_sectors(sample.game(), plain) + spare))
   order = plan(game).order
@@ -80,4 +83,18 @@ test "a plan keeps the rules, by the model" (sample: Sample, spare: u8) {
   expect model_volume_sectors(game, order) <= game.disc.sectors
   for asset in 0..asset_count { expect order.has(u32(asset)) }
   expect model_time(game, order) <= model_time(game, plain)
+  for slot in 0..order.size {
+    if model_worth(game, order, slot) is some(saving) { expect saving > 0 }
+  }
+}
+
+test "a plan keeps the rules, by the model" (sample: Sample, spare: u8) {
+  check_rules(sample, spare)
+}
+
+test "it keeps them when many duplicates compete" {
+  for seed in 0..200 {
+    var rng = random.new(seed)
+    check_rules(busy_sample(edit rng), rng.below(80))
+  }
 }

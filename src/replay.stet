@@ -1,5 +1,6 @@
 // Plays the traces against a layout. The head always rests at the start of a slot, or at the end of
 // the row, so a slot's number says where it is.
+import parallel
 import ./disc { Disc }
 import ./game { Game }
 import ./layout { Layout }
@@ -40,12 +41,9 @@ pub fn load_level(layout: Layout, reads: [u32]) -> Tally {
 
 // The total for all the levels, in nanoseconds. This is what the planner lowers.
 pub fn load_time(game: Game, layout: Layout) -> Int {
-  var total = 0
-  for level in game.traces.levels {
-    total += load_level(layout, game.reads_of(level)).time(game.disc)
-  }
-
-  total
+  parallel
+    .map(game.traces.levels, level => load_level(layout, game.reads_of(level)).time(game.disc))
+    .sum()
 }
 
 // A record of one replay, from which the planner works out what a change would save.
