@@ -10,10 +10,13 @@
 //
 // The copies follow. The directory and each copy are padded with zeros to a whole sector. Since no
 // positions are stored, no directory can describe copies that overlap.
-import ./catalog { Catalog }
-import ./disc { sector_bytes }
+import crc
+import cursor
+import ./catalog { Asset, Catalog }
+import ./disc { ByteCount, sector_bytes }
 
-pub const header_bytes = 24
+const magic = "DISCVOL1"
+const header_bytes = 24
 const bytes_per_copy = 4
 const bytes_per_asset = 12
 const checksum_bytes = 4
@@ -32,4 +35,96 @@ pub fn volume_sectors(catalog: Catalog, order: [u32]) -> Int {
   var sectors = size_in_sectors(catalog, order.size)
   for asset in order { sectors += catalog.assets[asset].sectors() }
   sectors
+}
+
+// Returns the directory, padded to a whole sector.
+pub fn encode(catalog: Catalog, order: [u32]) -> List<u8> {
+  claim result.size == size_in_sectors(catalog, order.size) * sector_bytes
+
+  var out = copy magic.bytes
+  out.put_le64(u64(size_in_bytes(catalog, order.size)))
+  out.put_le32(u32(catalog.assets.size))
+  out.put_le32(u32(order.size))
+  for asset in catalog.assets {
+    out.put_le64(u64(asset.bytes))
+    out.put_le32(u32(asset.name.size))
+    out.extend(asset.name)
+  }
+
+  for asset in order { out.put_le32(asset) }
+
+  out.put_le32(crc.crc32(0, out))
+  out.grow_to(out.size.round_up(sector_bytes), 0)
+  out
+}
+
+pub data Directory { catalog: Catalog, order: List<u32> }
+
+pub table Damage | message: Str {
+  not_a_volume   | "it isn't a volume"
+  truncated      | "its directory is cut short"
+  bad_checksum   | "its directory's checksum is wrong"
+  bad_counts     | "its directory's entries don't match its header"
+  bad_asset      | "its directory has an impossible name or size"
+  out_of_order   | "its directory's names aren't in alphabetical order"
+  unknown_asset  | "it has a copy of an asset that isn't in its directory"
+  missing_asset  | "it has no copy of one of its assets"
+}
+
+// The directory's size can be read from this many bytes at its start.
+pub const size_prefix_bytes = 16
+
+pub fn declared_size(bytes: [u8]) -> Size {
+  if not bytes.starts_with(magic) { fail Damage.not_a_volume }
+  declared = bytes.le64(magic.size) else fail Damage.truncated
+  size = Size.of(declared) else fail Damage.truncated
+  if size < header_bytes + checksum_bytes { fail Damage.bad_counts }
+  size
+}
+
+// The bytes may go on past the directory's end.
+pub fn decode(bytes: [u8]) -> Directory {
+  size = declared_size(bytes)
+  if size > bytes.size { fail Damage.truncated }
+
+  checked = bytes[..size - checksum_bytes]
+  if bytes.le32(checked.size) != crc.crc32(0, checked) { fail Damage.bad_checksum }
+
+  (assets, order) = read_entries(checked[size_prefix_bytes..]) catch cursor.Error(_) {
+    fail Damage.bad_counts
+  }
+
+  var has_copy = List.filled(assets.size, false)
+  for asset in order {
+    if asset >= assets.size { fail Damage.unknown_asset }
+    has_copy[asset] = true
+  }
+
+  if has_copy.has(false) { fail Damage.missing_asset }
+
+  // A Catalog sorts its assets, which would otherwise change what their numbers mean.
+  for i in 1..assets.size {
+    if assets[i - 1].name > assets[i].name { fail Damage.out_of_order }
+  }
+
+  catalog = Catalog(assets) catch _ { fail Damage.bad_asset }
+  Directory { catalog, order }
+}
+
+// The lists grow as entries are read, so a false count can't use up the memory.
+fn read_entries(bytes: [u8]) -> (List<Asset>, List<u32>) {
+  var input = cursor.new(bytes), assets = List<Asset>(), order = List<u32>()
+  asset_count = input.le32()
+  copy_count = input.le32()
+  for _ in 0..asset_count {
+    size = ByteCount.of(input.le64()) else fail Damage.bad_asset
+    name_size = input.le32()
+    name = input.bytes(name_size).utf8() else fail Damage.bad_asset
+    assets.push(Asset { name, bytes: size })
+  }
+
+  for _ in 0..copy_count { order.push(input.le32()) }
+
+  if not input.is_at_end() { fail Damage.bad_counts }
+  (assets, order)
 }
