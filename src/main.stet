@@ -2,14 +2,16 @@
 import cli
 import io
 import system
+import ./builder
 import ./catalog { Catalog, parse_sizes }
 import ./game { Game }
-import ./options { Options, Plan }
+import ./layout { Layout }
+import ./options { Build, Options, Plan }
 import ./planner
 import ./report
 import ./traces { Traces, parse_trace }
 
-// A problem with what a file holds.
+// A problem with a file that the command line names.
 data BadFile { name: Text, problem: Text }
 
 BadFile is Shown {
@@ -43,13 +45,35 @@ fn read_traces(files: [cli.File], catalog: Catalog) -> Traces {
 fn plan(sizes: cli.File, trace_files: [cli.File], how: Plan, options: Options) {
   catalog = read_sizes(sizes)
   game = Game(catalog, read_traces(trace_files, catalog), options.disc(how.disc.bytes))
+  print_report(game, planner.plan(game))
+}
+
+fn build(assets: cli.File, trace_files: [cli.File], how: Build, options: Options) {
+  folder = io.Folder.open_to_read(assets.path())
+  is_input = io.is_within(how.out.path(), assets.path())
+    or trace_files.any(file => io.is_same_file(how.out.path(), file.path()))
+  if is_input {
+    fail BadFile {
+      name: how.out.text(),
+      problem: "the volume can't be a trace, or be among the assets",
+    }
+  }
+
+  catalog = builder.list_assets(folder)
+  game = Game(catalog, read_traces(trace_files, catalog), options.disc(how.disc.bytes))
   layout = planner.plan(game)
+  io.save_with(how.out.path(), add => builder.write_volume(folder, game.catalog, layout, add))
+  print_report(game, layout)
+}
+
+fn print_report(game: Game, layout: Layout) {
   io.write_stdout("{report.summary(game, layout)}\n{report.comparison(game, layout)}")
 }
 
 fn run(options: Options) {
   match options.command {
     :plan(sizes, traces, how) => plan(sizes, traces, how, options)
+    :build(folder, traces, how) => build(folder, traces, how, options)
   }
 }
 

@@ -1,15 +1,26 @@
 // These tests run the real main on a simulated machine.
-import server/scenarios { CommandResult, run_command, write_file }
+import server/scenarios {
+  CommandResult, check_all_or_nothing, check_concurrent, read_file, read_file_bytes, run_command,
+  write_file,
+}
 
 // Two levels that both read the font, between assets of their own.
 fn with_game(scene: fn()) {
-  files: List<(Str, [u8])> = [
-    ("sizes", "4096 cave.map\n5000 cave.ogg\n100 font\n2048 town.map\n9000 town.ogg\n0 unused\n"),
-    ("cave", "cave.ogg\nfont\ncave.map\n"),
-    ("town", "town.ogg\nfont\ntown.map\n"),
-  ]
-
-  scenarios.run(main, autostart: false, files: files, scene)
+  scenarios.run(main, autostart: false, () => {
+    write_file(
+      "sizes",
+      "4096 cave.map\n5000 cave.ogg\n100 font\n2048 town.map\n9000 town.ogg\n0 unused\n",
+    )
+    write_file("assets/cave.map", "c".repeat(4096))
+    write_file("assets/cave.ogg", "C".repeat(5000))
+    write_file("assets/font", "f".repeat(100))
+    write_file("assets/town.map", "t".repeat(2048))
+    write_file("assets/town.ogg", "T".repeat(9000))
+    write_file("assets/unused", "")
+    write_file("cave", "cave.ogg\nfont\ncave.map\n")
+    write_file("town", "town.ogg\nfont\ntown.map\n")
+    scene()
+  })
 }
 
 fn refusal(message: Str) -> CommandResult {
@@ -75,4 +86,47 @@ test "a mistake in the input names its file and line" with scenarios {
     expect run_command("plan sizes nowhere") == refusal("nowhere: no such file or folder")
     expect run_command("plan sizes").exit_code == 2
   })
+}
+
+test "build follows the plan, and can fill the disc exactly" with scenarios {
+  with_game(() => {
+    expect run_command("build assets cave town --disc 30K -o game.vol")
+      == run_command("plan sizes cave town --disc 30K")
+
+    volume = read_file_bytes("game.vol") else panic("no volume")
+    expect volume.size == 30 * 1024
+    expect List.filled_by(15, sector => volume[sector * 2048]) == "DCCCfccTTTTTft\0".bytes
+  })
+}
+
+test "a build that's refused leaves the last volume" with scenarios {
+  with_game(() => {
+    write_file("game.vol", "old")
+    expect run_command("build assets cave --disc 8K -o game.vol").exit_code == 1
+    expect run_command("build assets sizes -o game.vol").exit_code == 1
+    expect read_file("game.vol") == "old"
+  })
+}
+
+test "a volume can't overwrite an input, or become an asset" with scenarios {
+  out = each("town", "./town", "assets/font", "assets/game.vol")
+  with_game(() => {
+    before = read_file(out.trim_prefix("./"))
+    expect run_command("build assets cave town -o {out}")
+      == refusal("{out}: the volume can't be a trace, or be among the assets")
+    expect read_file(out.trim_prefix("./")) == before
+  })
+}
+
+test "whatever fails, the volume is the old one or the new one" with scenarios {
+  with_game(() => {
+    expect run_command("build assets cave -o game.vol").exit_code == 0
+    check_all_or_nothing("build assets cave town -o game.vol")
+  })
+}
+
+test "two builds at once act as if one ran after the other" with scenarios {
+  with_game(
+    () => check_concurrent("build assets cave -o game.vol", "build assets town -o game.vol")
+  )
 }

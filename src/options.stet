@@ -3,11 +3,19 @@ import cli
 import settings
 import ./disc { ByteCount, Disc, Nanoseconds, sector_bytes }
 
+const cd_size = Amount { bytes: 700 << 20 }
+
 pub type Command =
-  | plan(sizes: cli.File, traces: TraceFiles, Plan)  // plan from a list of sizes, and compare times
+  | plan(sizes: cli.File, traces: TraceFiles, Plan)     // plan from a list of sizes
+  | build(folder: cli.File, traces: TraceFiles, Build)  // plan from a folder, and write the volume
 
 pub data Plan {
-  disc: Amount = Amount { bytes: 700 << 20 },  // the disc's size
+  disc: Amount = cd_size,  // the disc's size
+}
+
+pub data Build {
+  out: cli.File,           // the volume to write
+  disc: Amount = cd_size,  // the disc's size
 }
 
 // Lays out game assets on a slow disc, so that levels load with little seeking.
@@ -23,6 +31,7 @@ pub Options is cli.Cli {
 }
 
 Plan is cli.Cli { disc as "--disc SIZE" }
+Build is cli.Cli { out as "-o --out VOLUME", disc as "--disc SIZE" }
 
 pub type TraceFiles = List<cli.File> where it.size > 0
 pub type SeekTime = Duration where 0s <= it <= 1h, "has to be from 0s to 1h"

@@ -1,0 +1,53 @@
+import system { FakeDisk }
+import ./model { Bytes, Pick, asset_count, complete_order }
+
+with Fs, Disk, FileInfo, FileControl = FakeDisk.new()
+
+fn contents(asset: Int, size: Size) -> List<u8> {
+  List.filled_by(size, i => u8(1 + (asset * 37 + i) % 251))
+}
+
+test "each copy has its file's bytes, and then zeros" (
+  sizes: [Bytes; asset_count],
+  picks: List<Pick>,
+) {
+  for asset, size in sizes { Fs.files["assets/{asset}"] = contents(asset, size) }
+
+  folder = io.Folder.open_to_read("assets")
+  catalog = list_assets(folder)
+  order = complete_order(picks)
+  var volume = List<u8>()
+  write_volume(folder, catalog, Layout(catalog, order), bytes => volume.extend(bytes))
+
+  var expected = directory.encode(catalog, order)
+  for asset in order {
+    expected.extend(contents(asset, sizes[asset]))
+    if sizes[asset] == 0 { expected.push(0) }
+    expected.grow_to(expected.size.round_up(2048), 0)
+  }
+
+  expect volume == expected
+  expect volume.size == directory.volume_sectors(catalog, order) * 2048
+}
+
+test "copies are the same even if the file is edited between them" {
+  Fs.files["assets/a"] = copy "old".bytes
+  folder = io.Folder.open_to_read("assets")
+  catalog = list_assets(folder)
+  var volume = List<u8>()
+  write_volume(folder, catalog, Layout(catalog, [0, 0]), bytes => {
+    volume.extend(bytes)
+    if volume.size > 2048 { io.save("assets/a", "new") }
+  })
+
+  expect volume[2048..2051] == "old".bytes and volume[4096..4099] == "old".bytes
+}
+
+test "a file whose size has changed since the plan is refused" {
+  Fs.files["assets/a"] = copy "abc".bytes
+  folder = io.Folder.open_to_read("assets")
+  catalog = list_assets(folder)
+  io.save("assets/a", each("ab", "abcd"))
+  layout = Layout(catalog, List.filled(each(1, 2), u32(0)))
+  expect write_volume(folder, catalog, layout, _ => {}) fails io.Error { reason: :changed, .. }
+}
