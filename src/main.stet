@@ -6,10 +6,11 @@ import ./builder
 import ./catalog { Catalog, parse_sizes }
 import ./game { Game }
 import ./layout { Layout }
-import ./options { Build, Options, Plan }
+import ./options { Build, Options, Plan, Read }
 import ./planner
 import ./report
 import ./traces { Traces, parse_trace }
+import ./volume { Fault, Volume }
 
 // A problem with a file that the command line names.
 data BadFile { name: Text, problem: Text }
@@ -42,6 +43,12 @@ fn read_traces(files: [cli.File], catalog: Catalog) -> Traces {
   traces
 }
 
+fn open_volume(file: cli.File) -> Volume {
+  volume.open(file.path()) catch Fault(fault) {
+    fail BadFile { name: file.text(), problem: "{fault}" }
+  }
+}
+
 fn plan(sizes: cli.File, trace_files: [cli.File], how: Plan, options: Options) {
   catalog = read_sizes(sizes)
   game = Game(catalog, read_traces(trace_files, catalog), options.disc(how.disc.bytes))
@@ -70,10 +77,30 @@ fn print_report(game: Game, layout: Layout) {
   io.write_stdout("{report.summary(game, layout)}\n{report.comparison(game, layout)}")
 }
 
+fn read_asset(file: cli.File, name: Str, how: Read) {
+  opened = open_volume(file)
+  asset = opened.catalog.find(name)
+    else fail BadFile { name: file.text(), problem: "there's no asset named {name}" }
+  slot = opened.nearest(asset, how.head)
+  io.print_error("reading the copy at sector {opened.sector_of(slot)}")
+  io.with_stdout(add => opened.read(slot, add))
+}
+
+fn check(file: cli.File) {
+  opened = open_volume(file)
+  opened.check_copies() catch Fault(fault) {
+    fail BadFile { name: file.text(), problem: "{fault}" }
+  }
+
+  io.write_stdout("The directory is sound, and each asset's copies are the same.\n")
+}
+
 fn run(options: Options) {
   match options.command {
     :plan(sizes, traces, how) => plan(sizes, traces, how, options)
     :build(folder, traces, how) => build(folder, traces, how, options)
+    :read(file, name, how) => read_asset(file, name, how)
+    :check(file) => check(file)
   }
 }
 

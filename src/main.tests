@@ -130,3 +130,53 @@ test "two builds at once act as if one ran after the other" with scenarios {
     () => check_concurrent("build assets cave -o game.vol", "build assets town -o game.vol")
   )
 }
+
+// The volume has the font at sectors 4 and 12, and is 15 sectors long.
+fn with_volume(scene: fn(List<u8>)) {
+  with_game(() => {
+    expect run_command("build assets cave town -o game.vol").exit_code == 0
+    scene(read_file_bytes("game.vol") else panic("no volume"))
+  })
+}
+
+test "read opens the copy that's nearest the head" with scenarios {
+  with_volume(_ => {
+    for (head, sector) in [(0, 4), (7, 4), (8, 12), (99, 12)] {
+      expect run_command("read game.vol font --head {head}") == CommandResult {
+        stdout: "f".repeat(100),
+        stderr: "reading the copy at sector {sector}\n",
+      }
+    }
+
+    expect run_command("read game.vol town.ogg").stdout == "T".repeat(9000)
+    expect run_command("read game.vol unused")
+      == CommandResult { stderr: "reading the copy at sector 14\n" }
+    expect run_command("read game.vol fnot") == refusal("game.vol: there's no asset named fnot")
+  })
+}
+
+test "check finds a copy that differs, and read really uses that copy" with scenarios {
+  with_volume(good => {
+    expect run_command("check game.vol").exit_code == 0
+
+    var bytes = good
+    bytes[12 * 2048 + 99] = '!'
+    write_file("game.vol", bytes)
+    expect run_command("check game.vol")
+      == refusal("game.vol: the copies of font at sectors 4 and 12 differ")
+    expect run_command("read game.vol font --head 7").stdout.ends_with("ff")
+    expect run_command("read game.vol font --head 8").stdout.ends_with("f!")
+  })
+}
+
+test "a damaged volume is refused" with scenarios {
+  with_volume(good => {
+    write_file("short", good[..good.size - 1])
+    expect run_command("check short")
+      == refusal("short: it has 30719 bytes, but its directory describes 15 sectors")
+    write_file("stub", good[..100])
+    expect run_command("check stub") == refusal("stub: its directory is cut short")
+    expect run_command("check assets/font") == refusal("assets/font: it isn't a volume")
+    expect run_command("check assets/unused") == refusal("assets/unused: it isn't a volume")
+  })
+}

@@ -1,13 +1,15 @@
 // The command line.
 import cli
 import settings
-import ./disc { ByteCount, Disc, Nanoseconds, sector_bytes }
+import ./disc { ByteCount, Disc, Nanoseconds, Sectors, sector_bytes }
 
 const cd_size = Amount { bytes: 700 << 20 }
 
 pub type Command =
-  | plan(sizes: cli.File, traces: TraceFiles, Plan)     // plan from a list of sizes
+  | plan(sizes: cli.File, traces: TraceFiles, Plan)  // plan from a list of sizes
   | build(folder: cli.File, traces: TraceFiles, Build)  // plan from a folder, and write the volume
+  | read(volume: cli.File, name: Text, Read)  // print an asset, from the copy nearest the head
+  | check(volume: cli.File)  // check the directory, and that each asset's copies are the same
 
 pub data Plan {
   disc: Amount = cd_size,  // the disc's size
@@ -16,6 +18,10 @@ pub data Plan {
 pub data Build {
   out: cli.File,           // the volume to write
   disc: Amount = cd_size,  // the disc's size
+}
+
+pub data Read {
+  head: Sectors = 0,  // the sector that the head is on
 }
 
 // Lays out game assets on a slow disc, so that levels load with little seeking.
@@ -32,6 +38,7 @@ pub Options is cli.Cli {
 
 Plan is cli.Cli { disc as "--disc SIZE" }
 Build is cli.Cli { out as "-o --out VOLUME", disc as "--disc SIZE" }
+Read is cli.Cli { head as "--head SECTOR" }
 
 pub type TraceFiles = List<cli.File> where it.size > 0
 pub type SeekTime = Duration where 0s <= it <= 1h, "has to be from 0s to 1h"

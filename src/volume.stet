@@ -1,0 +1,92 @@
+// The file system, which reads a finished volume.
+import io
+import ./catalog { Catalog }
+import ./directory { Damage }
+import ./disc { Sectors, max_sectors, sector_bytes }
+import ./layout { Layout }
+
+const chunk_bytes = 1 << 20
+
+pub type Volume {
+  file: io.File,
+  pub readonly catalog: Catalog,
+  pub readonly layout: Layout,
+  pub readonly sectors: Sectors,
+}
+
+pub type Fault =
+  | damaged(Damage)
+  | wrong_size(found: Int, sectors: Int)
+  | copies_differ(name: Text, first: Int, second: Int)
+
+Fault is Shown {
+  fn text(self) -> Text {
+    match self {
+      :damaged(damage) => damage.message
+      :wrong_size(found, sectors) =>
+        "it has {found} bytes, but its directory describes {sectors} sectors"
+      :copies_differ(name, first, second) =>
+        "the copies of {name} at sectors {first} and {second} differ"
+    }
+  }
+}
+
+pub fn open(path: Path) -> Volume {
+  file = io.open(path)
+  contents = read_directory(file) catch Damage(damage) { fail Fault.damaged(damage) }
+
+  found = file.size()
+  sectors = directory.volume_sectors(contents.catalog, contents.order)
+  if sectors > max_sectors or found != sectors * sector_bytes {
+    fail Fault.wrong_size(found, sectors)
+  }
+
+  layout = Layout(contents.catalog, contents.order)
+  Volume { file, catalog: contents.catalog, layout, sectors }
+}
+
+fn read_directory(file: io.File) -> directory.Directory {
+  prefix = file.read_exact(0, directory.size_prefix_bytes) else fail Damage.not_a_volume
+  size = directory.declared_size(prefix)
+  if size > file.size() { fail Damage.truncated }
+  directory.decode(file.read_exact(0, size) else fail Damage.truncated)
+}
+
+// Here sectors are counted from the start of the disc, where the directory is.
+fn Volume.first_data_sector(self) -> Int { @sectors - @layout.sectors() }
+
+pub fn Volume.sector_of(self, slot: Int) -> Int { @first_data_sector() + @layout.starts[slot] }
+
+// Returns the slot of the copy to open, if the head is on this sector.
+pub fn Volume.nearest(self, asset: u32, head: Sectors) -> Int {
+  @layout.nearest(asset, head - @first_data_sector())
+}
+
+// Passes a copy's bytes to `add`, a chunk at a time.
+pub fn Volume.read(self, slot: Int, add: fn([u8]) fails io.Error) {
+  for offset in 0..@bytes_in(slot) by chunk_bytes { add(@chunk(slot, offset)) }
+}
+
+// Compares every duplicate with its asset's first copy.
+pub fn Volume.check_copies(self) {
+  for number, asset in @catalog.assets {
+    slots = @layout.slots_of(u32(number))
+    if slots.size == 1 { continue }
+
+    for offset in 0..asset.bytes by chunk_bytes {
+      expected = @chunk(slots[0], offset)
+      for slot in slots[1..] {
+        if @chunk(slot, offset) != expected {
+          fail Fault.copies_differ(asset.name, @sector_of(slots[0]), @sector_of(slot))
+        }
+      }
+    }
+  }
+}
+
+fn Volume.bytes_in(self, slot: Int) -> Int { @catalog.assets[@layout.order[slot]].bytes }
+
+fn Volume.chunk(self, slot: Int, offset: Int) -> List<u8> {
+  size = min(@bytes_in(slot) - offset, chunk_bytes)
+  @file.read_exact(@sector_of(slot) * sector_bytes + offset, size) else fail @file.error(:changed)
+}
