@@ -4,6 +4,7 @@ import io
 import system
 import ./builder
 import ./catalog { Catalog, parse_sizes }
+import ./disc { sector_bytes }
 import ./game { Game }
 import ./layout { Layout }
 import ./options { Build, Options, Plan, Read }
@@ -52,7 +53,12 @@ fn open_volume(file: cli.File) -> Volume {
 fn plan(sizes: cli.File, trace_files: [cli.File], how: Plan, options: Options) {
   catalog = read_sizes(sizes)
   game = Game(catalog, read_traces(trace_files, catalog), options.disc(how.disc.bytes))
-  print_report(game, planner.plan(game))
+  layout = planner.plan(game)
+  if how.list {
+    io.write_stdout(report.listing(game.catalog, layout))
+  } else {
+    print_report(game, layout)
+  }
 }
 
 fn build(assets: cli.File, trace_files: [cli.File], how: Build, options: Options) {
@@ -71,6 +77,18 @@ fn build(assets: cli.File, trace_files: [cli.File], how: Build, options: Options
   layout = planner.plan(game)
   io.save_with(how.out.path(), add => builder.write_volume(folder, game.catalog, layout, add))
   print_report(game, layout)
+}
+
+fn replay(file: cli.File, trace_files: [cli.File], options: Options) {
+  opened = open_volume(file)
+  traces = read_traces(trace_files, opened.catalog)
+  game = Game(opened.catalog, traces, options.disc(opened.sectors * sector_bytes))
+  io.write_stdout(report.comparison(game, opened.layout))
+}
+
+fn list(file: cli.File) {
+  opened = open_volume(file)
+  io.write_stdout(report.listing(opened.catalog, opened.layout))
 }
 
 fn print_report(game: Game, layout: Layout) {
@@ -99,6 +117,8 @@ fn run(options: Options) {
   match options.command {
     :plan(sizes, traces, how) => plan(sizes, traces, how, options)
     :build(folder, traces, how) => build(folder, traces, how, options)
+    :replay(file, traces) => replay(file, traces, options)
+    :list(file) => list(file)
     :read(file, name, how) => read_asset(file, name, how)
     :check(file) => check(file)
   }

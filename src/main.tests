@@ -180,3 +180,33 @@ test "a damaged volume is refused" with scenarios {
     expect run_command("check assets/unused") == refusal("assets/unused: it isn't a volume")
   })
 }
+
+test "the volume's list is the plan's" with scenarios {
+  with_volume(_ => {
+    expected = """
+      sector  bytes  copies  asset
+           1   5000       1  cave.ogg
+           4    100       2  font
+           5   4096       1  cave.map
+           7   9000       1  town.ogg
+          12    100       2  font
+          13   2048       1  town.map
+          14      0       1  unused
+
+      """
+    expect run_command("list game.vol") == CommandResult { stdout: expected }
+    expect run_command("plan sizes cave town --list") == CommandResult { stdout: expected }
+  })
+}
+
+test "the volume gives the times that were planned, and can time new traces" with scenarios {
+  with_volume(_ => {
+    planned = run_command("plan sizes cave town {drive}").stdout
+    (_, times) = planned.cut_text("\n\n")
+    expect run_command("replay game.vol cave town {drive}").stdout == times
+
+    write_file("menu", "font\n")
+    expect run_command("replay game.vol menu {drive}").stdout
+      .ends_with("total       1.051 s      1  1.031 s      1   1.9%\n")
+  })
+}

@@ -8,10 +8,13 @@ const cd_size = Amount { bytes: 700 << 20 }
 pub type Command =
   | plan(sizes: cli.File, traces: TraceFiles, Plan)  // plan from a list of sizes
   | build(folder: cli.File, traces: TraceFiles, Build)  // plan from a folder, and write the volume
+  | replay(volume: cli.File, traces: TraceFiles)  // time some traces on a finished volume
+  | list(volume: cli.File)  // print where each copy is
   | read(volume: cli.File, name: Text, Read)  // print an asset, from the copy nearest the head
   | check(volume: cli.File)  // check the directory, and that each asset's copies are the same
 
 pub data Plan {
+  list: Bool,              // print where each copy would go, in place of the times
   disc: Amount = cd_size,  // the disc's size
 }
 

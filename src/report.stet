@@ -1,5 +1,6 @@
 // What the commands print.
 import unicode
+import ./catalog { Catalog }
 import ./directory
 import ./disc { Disc }
 import ./game { Game }
@@ -11,6 +12,19 @@ pub fn summary(game: Game, layout: Layout) -> Text {
   duplicates = (layout.order.size - game.catalog.assets.size).with_noun("duplicate", "duplicates")
   used = directory.volume_sectors(game.catalog, layout.order)
   "{assets} and {duplicates} take {used} of the disc's {game.disc.sectors} sectors.\n"
+}
+
+// A table of the copies, in the order that they lie on the disc.
+pub fn listing(catalog: Catalog, layout: Layout) -> Text {
+  first_sector = directory.size_in_sectors(catalog, layout.order.size)
+  var rows: List<List<Text>> = [["sector", "bytes", "copies", "asset"]]
+  for slot, number in layout.order {
+    asset = catalog.assets[number]
+    sector = first_sector + layout.starts[slot]
+    rows.push(["{sector}", "{asset.bytes}", "{layout.slots_of(number).size}", asset.name])
+  }
+
+  unicode.format_table(rows, [:right, :right, :right, :left])
 }
 
 // A table of each level's load time with alphabetical placement, and with this layout.
