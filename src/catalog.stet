@@ -44,6 +44,25 @@ pub fn Catalog.new(take assets: List<Asset>) -> Catalog {
 
 pub fn Catalog.find(self, name: Str) -> u32? { @numbers.get(name) }
 
+// Whether these numbers include every asset's.
+pub fn Catalog.is_covered_by(self, numbers: [u32]) -> Bool {
+  claim result == every asset in 0..@assets.size {
+    any number in numbers { number == asset }
+  }
+
+  var is_seen = List.filled(@assets.size, false)
+  for at, number in numbers {
+    invariant is_seen.size == @assets.size
+    invariant every asset in 0..@assets.size {
+      is_seen[asset] == any earlier in numbers[..at] { earlier == asset }
+    }
+
+    if number < is_seen.size { is_seen[number] = true }
+  }
+
+  not is_seen.has(false)
+}
+
 // Reads lines such as "4096 maps/cave.bsp", and skips blank ones.
 pub fn parse_sizes(text: Str) -> Catalog {
   var assets = List<Asset>()

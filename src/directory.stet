@@ -32,9 +32,16 @@ pub fn size_in_sectors(catalog: Catalog, copies: Size) -> Int {
 
 // The size of the whole volume, if it has these copies.
 pub fn volume_sectors(catalog: Catalog, order: [u32]) -> Int {
+  claim result
+    == size_in_sectors(catalog, order.size) + order.sum(asset => copy_sectors(catalog, asset))
+
   var sectors = size_in_sectors(catalog, order.size)
   for asset in order { sectors += catalog.assets[asset].sectors() }
   sectors
+}
+
+spec fn copy_sectors(catalog: Catalog, asset: Int) -> Int {
+  if catalog.assets.get(asset) is some(found) { max((found.bytes + 2047) / 2048, 1) } else { 0 }
 }
 
 // Returns the directory, padded to a whole sector.
@@ -45,13 +52,22 @@ pub fn encode(catalog: Catalog, order: [u32]) -> List<u8> {
   out.put_le64(u64(size_in_bytes(catalog, order.size)))
   out.put_le32(u32(catalog.assets.size))
   out.put_le32(u32(order.size))
-  for asset in catalog.assets {
+  for number, asset in catalog.assets {
+    invariant out.size
+      == header_bytes
+        + number * bytes_per_asset
+        + catalog.assets[..number].sum(each => each.name.size)
+
     out.put_le64(u64(asset.bytes))
     out.put_le32(u32(asset.name.size))
     out.extend(asset.name)
   }
 
-  for asset in order { out.put_le32(asset) }
+  for slot, asset in order {
+    invariant out.size == size_in_bytes(catalog, slot) - checksum_bytes
+
+    out.put_le32(asset)
+  }
 
   out.put_le32(crc.crc32(0, out))
   out.grow_to(out.size.round_up(sector_bytes), 0)
@@ -84,6 +100,14 @@ pub fn declared_size(bytes: [u8]) -> Size {
 
 // The bytes may go on past the directory's end.
 pub fn decode(bytes: [u8]) -> Directory {
+  // Catalog.new would overflow only on more names than memory can hold.
+  claim never panics except [Catalog.new, prelude.Slice.sum]
+  claim if succeeds {
+    every asset in result.order { asset < result.catalog.assets.size }
+  }
+
+  claim if succeeds { result.catalog.is_covered_by(result.order) }
+
   size = declared_size(bytes)
   if size > bytes.size { fail Damage.truncated }
 
@@ -94,20 +118,14 @@ pub fn decode(bytes: [u8]) -> Directory {
     fail Damage.bad_counts
   }
 
-  var has_copy = List.filled(assets.size, false)
-  for asset in order {
-    if asset >= assets.size { fail Damage.unknown_asset }
-    has_copy[asset] = true
-  }
-
-  if has_copy.has(false) { fail Damage.missing_asset }
-
   // A Catalog sorts its assets, which would otherwise change what their numbers mean.
   for i in 1..assets.size {
     if assets[i - 1].name > assets[i].name { fail Damage.out_of_order }
   }
 
   catalog = Catalog(assets) catch _ { fail Damage.bad_asset }
+  if order.any(asset => asset >= catalog.assets.size) { fail Damage.unknown_asset }
+  if not catalog.is_covered_by(order) { fail Damage.missing_asset }
   Directory { catalog, order }
 }
 

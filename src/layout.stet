@@ -36,11 +36,25 @@ pub fn Layout.slots_of(self, asset: u32) -> [u32] { @copies.positions_of(asset) 
 // The file system's rule. Returns the slot of the copy whose start is nearest the sector that the
 // head is on. If two are equally near, it takes the one ahead.
 pub fn Layout.nearest(self, asset: u32, head: Int) -> Int {
-  slots = @slots_of(asset)
-  passed = slots.partition_point(slot => @starts[slot] < head)
+  nearest_of(@slots_of(asset), @starts, head)
+}
+
+fn nearest_of(slots: [u32], starts: [Int], head: Int) -> Int {
+  claim any slot in slots { slot == result }
+  claim if are_in_disc_order(slots, starts) {
+    every slot in slots { (starts[result] - head).abs() <= (starts[slot] - head).abs() }
+  }
+
+  passed = slots.partition_point(slot => starts[slot] < head)
   if passed == 0 { return slots[0] }
 
   behind = slots[passed - 1]
   ahead = slots.get(passed) else return behind
-  if @starts[ahead] - head <= head - @starts[behind] { ahead } else { behind }
+  if starts[ahead] - head <= head - starts[behind] { ahead } else { behind }
+}
+
+spec fn are_in_disc_order(slots: [u32], starts: [Int]) -> Bool {
+  (every slot in slots { slot < starts.size }) and every j in 0..slots.size {
+    every i in 0..j { starts[slots[i]] < starts[slots[j]] }
+  }
 }

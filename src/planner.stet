@@ -27,16 +27,45 @@ DoesNotFit is Shown {
 // A layout with its total load time.
 type Timed { layout: Layout, time: Int }
 
+// Whether the layout has every asset, and fits on the disc.
+fn is_allowed(game: Game, layout: Layout) -> Bool {
+  game.catalog.is_covered_by(layout.order)
+    and volume_sectors(game.catalog, layout.order) <= game.disc.sectors
+}
+
+spec fn is_sound(game: Game, timed: Timed) -> Bool {
+  is_allowed(game, timed.layout) and timed.time == load_time(game, timed.layout)
+}
+
+// Every proposal comes through here, so a mistake in one of the stages can't reach the disc.
 fn timed(game: Game, take layout: Layout) -> Timed {
+  require is_allowed(game, layout)
+
   time = load_time(game, layout)
   Timed { layout, time }
 }
 
 pub fn plan(game: Game) -> Layout {
-  var best = timed(game, alphabetical(game.catalog))
-  needed = volume_sectors(game.catalog, best.layout.order)
+  // A game is refused only if one copy of each asset is too much for the disc.
+  claim fails
+    == (volume_sectors(game.catalog, alphabetical(game.catalog).order) > game.disc.sectors)
+  claim if succeeds {
+    volume_sectors(game.catalog, result.order) <= game.disc.sectors
+  }
+
+  claim if succeeds { game.catalog.is_covered_by(result.order) }
+  claim if succeeds {
+    load_time(game, result) <= load_time(game, alphabetical(game.catalog))
+  }
+
+  claim if succeeds { useless_copies(game, result).is_empty() }
+
+  plain = alphabetical(game.catalog)
+  needed = volume_sectors(game.catalog, plain.order)
   if needed > game.disc.sectors { fail DoesNotFit { needed, available: game.disc.sectors } }
 
+  var best = timed(game, plain)
+  spec plain_time = best.time
   chained = timed(game, Layout(game.catalog, chained_order(game.traces, game.catalog.assets.size)))
   if chained.time <= best.time { best = chained }
 
@@ -44,6 +73,8 @@ pub fn plan(game: Game) -> Layout {
   // nanoseconds saved for each sector.
   var price = game.disc.seek_time(best.layout.sectors())
   loop {
+    invariant is_sound(game, best) and best.time <= plain_time
+
     before = best.time
     add_duplicates(game, edit best, price)
     if best.time < before {
@@ -65,6 +96,9 @@ pub fn plan(game: Game) -> Layout {
 
 // Tries all the offers at once. If a batch doesn't lower the load time, it tries each half.
 fn add_duplicates(game: Game, edit best: Timed, price: Int) {
+  proved require is_sound(game, best)
+  claim is_sound(game, best) and best.time <= old best.time
+
   start = copy best.layout
   offers = best_offers(game, start, price)
   if offers.is_empty() { return }
@@ -85,6 +119,10 @@ fn add_duplicates(game: Game, edit best: Timed, price: Int) {
 
 // Drops some of the copies that save nothing. Returns false if there are none.
 fn drop_useless_copies(game: Game, edit best: Timed) -> Bool {
+  proved require is_sound(game, best)
+  claim is_sound(game, best) and best.time <= old best.time
+  claim result or useless_copies(game, best.layout).is_empty()
+
   useless = useless_copies(game, best.layout)
 
   // Copies that can each go may be missed if they all go, so the batch shrinks until it's harmless.

@@ -149,15 +149,28 @@ fn Removal.nearest(self, asset: u32, head: Int) -> Int {
 // may each be useless only because of the other, so just one of them is listed. That also means
 // that every asset keeps a copy.
 pub fn useless_copies(game: Game, layout: Layout) -> List<Int> {
+  claim if result.is_empty() {
+    every worth in worth_of_copies(game, layout) { is_earned(worth) }
+  }
+
+  worths = worth_of_copies(game, layout)
   var useless = List<(Int, Int)>()
-  for slot, worth in worth_of_copies(game, layout) {
+  for slot, worth in worths {
+    invariant if useless.is_empty() {
+      every earlier in worths[..slot] { is_earned(earlier) }
+    }
+
     if worth is some(saving) and saving <= 0 { useless.push((slot, saving)) }
   }
 
   useless.sort_by_int(((_, saving)) => saving)
 
   var slots = List<Int>(), is_spared = List.filled(layout.order.size, false)
-  for (slot, _) in useless {
+  for turn, (slot, _) in useless {
+    invariant if slots.is_empty() {
+      turn == 0 and every spared in is_spared { not spared }
+    }
+
     if is_spared[slot] { continue }
     slots.push(slot)
     copies = layout.slots_of(layout.order[slot])
@@ -166,6 +179,10 @@ pub fn useless_copies(game: Game, layout: Layout) -> List<Int> {
   }
 
   slots
+}
+
+spec fn is_earned(worth: Int?) -> Bool {
+  if worth is some(saving) { saving > 0 } else { true }
 }
 
 pub fn order_without(layout: Layout, slots: [Int]) -> List<u32> {
