@@ -52,7 +52,6 @@ pub fn Catalog.is_covered_by(self, numbers: [u32]) -> Bool {
 
   var is_seen = List.filled(@assets.size, false)
   for at, number in numbers {
-    invariant is_seen.size == @assets.size
     invariant every asset in 0..@assets.size {
       is_seen[asset] == any earlier in numbers[..at] { earlier == asset }
     }
