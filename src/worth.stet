@@ -14,17 +14,31 @@ import ./groups { Groups }
 import ./layout { Layout }
 import ./replay { Route }
 
+// How many reads are compared at once, where a level reads straight through a run of copies.
+const stride = 32
+
 // Returns the nanoseconds that each slot's copy saves, which may be negative. It's none for an
 // asset's only copy.
 pub fn worth_of_copies(game: Game, layout: Layout) -> List<Int?> {
   route = Route(game, layout)
   duplicates = Duplicates(layout)
   upsets = Upsets(game, layout, route, duplicates)
+  straight = straight_reads(route)
   parallel.filled_by(layout.order.size, slot => {
     if duplicates.sizes[slot] == 0 { return none }
-    removal = Removal { game, layout, route, gone: slot, sectors: duplicates.sizes[slot] }
+    removal = Removal { game, layout, route, straight, gone: slot, sectors: duplicates.sizes[slot] }
     removal.extra_time(upsets.reads_for(slot))
   })
+}
+
+// For each read, how many in a row from there on continue their level without a seek.
+fn straight_reads(route: Route) -> List<u32> {
+  var counts = List.filled(route.heads.size + 1, u32(0))
+  for read in reverse 0..route.heads.size {
+    if route.goes_on_to(read) and not route.is_seek(read) { counts[read] = counts[read + 1] + 1 }
+  }
+
+  counts
 }
 
 type Duplicates {
@@ -100,7 +114,14 @@ fn rival_of(copies: [u32], head: Int, opened: Int) -> Int? {
 }
 
 // The layout as it would be without the copy in one slot. The other slots keep their numbers.
-type Removal { game: read Game, layout: read Layout, route: read Route, gone: Int, sectors: Int }
+type Removal {
+  game: read Game,
+  layout: read Layout,
+  route: read Route,
+  straight: [u32],
+  gone: Int,
+  sectors: Int,
+}
 
 fn Removal.extra_time(self, upset_reads: [u32]) -> Int {
   disc = @game.disc
@@ -121,11 +142,23 @@ fn Removal.extra_time(self, upset_reads: [u32]) -> Int {
       extra += disc.seek_time(@distance(head, slot))
       head = slot + 1
       read += 1
-      if slot == old_slot or not @route.goes_on_to(read) { break }
+      if slot == old_slot { break }
+
+      while @runs_alongside(read, head) { (read, head) = (read + stride, head + stride) }
+
+      if not @route.goes_on_to(read) { break }
     }
   }
 
   extra
+}
+
+// Whether the next stride of reads has no seek on the old route, and none from this head either.
+// Without any one copy in a long run, a level may read all the rest from another copy of the run.
+fn Removal.runs_alongside(self, read: Int, head: Int) -> Bool {
+  @straight[read] >= stride
+    and not head <= @gone < head + stride
+    and @layout.order.slice(head, head + stride) == @game.traces.reads[read..read + stride]
 }
 
 fn Removal.distance(self, from: Int, to: Int) -> Int {

@@ -1,4 +1,8 @@
 import random
+import ./catalog { Asset, Catalog }
+import ./disc { Disc }
+import ./replay { load_time }
+import ./traces { Traces }
 import ./model { Pick, Sample, asset_count, busy_sample, complete_order, model_worth }
 
 fn check_worth(game: Game, order: [u32]) {
@@ -19,6 +23,31 @@ test "it agrees on crowded discs too" {
       game,
       complete_order(List.filled_by(rng.below(25), _ => u32(rng.below(asset_count)))),
     )
+  }
+}
+
+// These runs are too long for the model, so a full replay is the judge.
+test "it agrees where long runs have several copies" {
+  count = 2 * stride + 10
+  catalog =
+    Catalog(List.filled_by(count, i => Asset { name: i.zero_pad(3), bytes: 1000 * (i % 5) }))
+  run = List.filled_by(count, asset => u32(asset))
+  for seed in 0..30 {
+    var rng = random.new(seed), traces = Traces(), order = run + run + run
+    for _ in 0..3 {
+      cut = rng.below(count)
+      traces.add("whole", run + run[..cut])
+      traces.add("rest", run[cut..])
+    }
+
+    for _ in 0..2 { order.insert(rng.below(order.size), u32(rng.below(count))) }
+
+    game = Game(catalog, traces, Disc { sectors: 1000, seek: 50, travel: 1, transfer: 1 })
+    layout = Layout(catalog, order)
+    time = load_time(game, layout)
+    for slot, worth in worth_of_copies(game, layout) {
+      expect worth == load_time(game, Layout(catalog, order_without(layout, [slot]))) - time
+    }
   }
 }
 
