@@ -20,6 +20,9 @@ pub fn Layout.new(catalog: Catalog, take order: List<u32>) -> Layout {
 }
 
 pub fn alphabetical(catalog: Catalog) -> Layout {
+  claim result.order.size == catalog.assets.size
+  claim every slot, asset in result.order { asset == slot }
+
   Layout(catalog, List.filled_by(catalog.assets.size, asset => u32(asset)))
 }
 
