@@ -17,3 +17,22 @@
 5. My traces never take longer in total than they would with alphabetical placement.
 6. The file system opens the copy that's nearest the head.
 7. A build that fails leaves my last volume as it was, and no build overwrites one of its inputs.
+
+## Other rules that a user would notice
+- Only the total is promised. One level may get slower so that others get faster.
+- Each trace counts once. To give a level more weight, name its trace more than once.
+- Nothing is cached, so an asset that a level reads twice is read from the disc twice.
+- Alphabetical means by the names' bytes, so `Z` comes before `a`. That layout has no duplicates.
+- If the chains would be slower than alphabetical order, duplicates are added to that order.
+- An empty asset takes one sector. A disc's size is rounded down to whole sectors.
+- A copy's distance is measured to its first sector, and a tie goes to the copy ahead of the head.
+- No copy is the original, so any of an asset's copies may be dropped while another remains.
+- A copy that no level opens stays if closing its gap would make some read open a worse copy.
+- The same inputs always give the same volume.
+- Names must match exactly. Input files are UTF-8, and may have blank lines, CR LF or a byte-order
+  mark. They have no comments.
+- A trace that names an unknown asset is refused, and so is a name that a sizes file lists twice.
+- Hidden files are assets too. A link or a device among the assets is refused, not skipped.
+- A drive so slow that the traces could take over 36 years is refused.
+- A volume has a checksum for its directory, but none for its assets. So `check` can't see damage to
+  an asset that has only one copy.
