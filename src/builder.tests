@@ -1,17 +1,13 @@
 import system { FakeDisk }
-import ./model { Bytes, Pick, asset_count, complete_order }
+import ./model { Bytes, Pick, asset_count, complete_order, contents_of }
 
 with Fs, Disk, FileInfo, FileControl = FakeDisk.new()
-
-fn contents(asset: Int, size: Size) -> List<u8> {
-  List.filled_by(size, i => u8(1 + (asset * 37 + i) % 251))
-}
 
 test "each copy has its file's bytes, and then zeros" (
   sizes: [Bytes; asset_count],
   picks: List<Pick>,
 ) {
-  for asset, size in sizes { Fs.files["assets/{asset}"] = contents(asset, size) }
+  for asset, size in sizes { Fs.files["assets/{asset}"] = contents_of(asset, size) }
 
   folder = io.Folder.open_to_read("assets")
   catalog = list_assets(folder)
@@ -21,7 +17,7 @@ test "each copy has its file's bytes, and then zeros" (
 
   var expected = directory.encode(catalog, order)
   for asset in order {
-    expected.extend(contents(asset, sizes[asset]))
+    expected.extend(contents_of(asset, sizes[asset]))
     if sizes[asset] == 0 { expected.push(0) }
     expected.grow_to(expected.size.round_up(2048), 0)
   }

@@ -210,3 +210,22 @@ test "the volume gives the times that were planned, and can time new traces" wit
       .ends_with("total       1.051 s      1  1.031 s      1   1.9%\n")
   })
 }
+
+test "a volume whose directory takes several sectors reads back" with scenarios {
+  with_game(() => {
+    // These sort last, and add 6,380 bytes to the directory, which then takes four sectors.
+    for i in 100..129 { write_file("assets/{"z".repeat(201)}{i}", "extra {i}") }
+
+    expect run_command("build assets cave town -o game.vol").exit_code == 0
+    expect run_command("check game.vol").exit_code == 0
+    for (head, sector) in [(0, 7), (10, 7), (11, 15)] {
+      expect run_command("read game.vol font --head {head}") == CommandResult {
+        stdout: "f".repeat(100),
+        stderr: "reading the copy at sector {sector}\n",
+      }
+    }
+
+    expect run_command("read game.vol {"z".repeat(201)}128").stdout == "extra 128"
+    expect run_command("list game.vol").stdout.lines()[1] == "     4   5000       1  cave.ogg"
+  })
+}

@@ -29,6 +29,11 @@ pub fn complete_order(picks: [Pick]) -> List<u32> {
   order
 }
 
+// Bytes for a file. None is zero, and no two assets or sectors look alike.
+pub fn contents_of(asset: Int, size: Size) -> List<u8> {
+  List.filled_by(size, i => u8(1 + (asset * 37 + i) % 251))
+}
+
 pub fn model_sectors(game: Game, asset: u32) -> Int {
   bytes = game.catalog.assets[asset].bytes
   if bytes == 0 { 1 } else { (bytes + 2047) / 2048 }

@@ -1,0 +1,65 @@
+import system { FakeDisk }
+import ./builder { list_assets, write_volume }
+import ./model { Bytes, Pick, asset_count, complete_order, contents_of }
+
+with Fs, Disk, FileInfo, FileControl = FakeDisk.new()
+
+// Each level of folders adds 201 bytes to every name, so a directory takes from 1 to 3 sectors.
+type Depth = Int where 0 <= it <= 4
+
+// Writes a volume, and reads each asset back with the head on each sector. The copies' places are
+// worked out from the format's description, and not by the program's code.
+fn check_reading(sizes: [Int], order: [u32], folders: Str) {
+  for asset, size in sizes {
+    Fs.files["assets/{folders}{asset}"] = contents_of(asset, size)
+  }
+
+  folder = io.Folder.open_to_read("assets")
+  catalog = list_assets(folder)
+  io.save_with("game.vol", add => write_volume(folder, catalog, Layout(catalog, order), add))
+
+  directory_bytes = 28 + sizes.size * (13 + folders.size) + order.size * 4
+  var starts = List<Int>(), end = (directory_bytes + 2047) / 2048
+  for asset in order {
+    starts.push(end)
+    end += max((sizes[asset] + 2047) / 2048, 1)
+  }
+
+  volume = open("game.vol")
+  expect volume.sectors == end
+  expect volume.check_copies() succeeds
+  for slot, asset in order {
+    var bytes = List<u8>()
+    volume.read(slot, chunk => bytes.extend(chunk))
+    expect bytes == contents_of(asset, sizes[asset])
+    expect volume.sector_of(slot) == starts[slot]
+  }
+
+  for asset in 0..sizes.size {
+    for head in 0..=end {
+      var nearest: Int? = none
+      for slot, start in starts {
+        is_farther = nearest is some(best) and (start - head).abs() > (starts[best] - head).abs()
+        if order[slot] == asset and not is_farther { nearest = slot }
+      }
+
+      expect volume.nearest(u32(asset), head) == nearest
+    }
+  }
+}
+
+fn folders_of(depth: Depth) -> Text { "{"f".repeat(200)}/".repeat(depth) }
+
+test "every copy reads back, and the nearest is opened" (
+  sizes: [Bytes; asset_count],
+  picks: List<Pick>,
+  depth: Depth,
+) {
+  check_reading(sizes.map(size => Int(size)), complete_order(picks), folders_of(depth))
+}
+
+test "a directory may end just before, at or just after a sector's end" {
+  // With one asset and two copies, the directory has 49 bytes besides these folders.
+  folders = "{"f".repeat(199)}/".repeat(9) + "{"g".repeat(each(197, 198, 199))}/"
+  check_reading([3000], [0, 0], folders)
+}
