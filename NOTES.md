@@ -33,6 +33,6 @@
   mark. They have no comments.
 - A trace that names an unknown asset is refused, and so is a name that a sizes file lists twice.
 - Hidden files are assets too. A link or a device among the assets is refused, not skipped.
-- A drive so slow that the traces could take over 36 years is refused.
+- A drive so slow that the traces, or one seek, could take over 36 years is refused.
 - A volume has a checksum for its directory, but none for its assets. So `check` can't see damage to
   an asset that has only one copy.

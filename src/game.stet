@@ -22,6 +22,10 @@ TooSlow is Shown {
 
 pub fn Game.new(take catalog: Catalog, take traces: Traces, disc: Disc) -> Game {
   longest_seek = i128(disc.seek) + i128(disc.travel) * i128(disc.sectors)
+
+  // The planner times a seek across the disc even if the traces have no reads.
+  if longest_seek > max_time { fail TooSlow {} }
+
   var worst_time = i128(0)
   for asset in traces.reads {
     worst_time += longest_seek + i128(disc.transfer) * i128(catalog.assets[asset].sectors())

@@ -69,6 +69,15 @@ test "an option that's out of range is refused" with scenarios {
   })
 }
 
+// With no reads, this used to overflow in the planner.
+test "a drive that's too slow is refused, even if nothing is read" with scenarios {
+  with_game(() => {
+    write_file("empty", "")
+    expect run_command("plan sizes {each("cave", "empty")} --travel {Int.max_value()}")
+      == refusal("with this drive, the load times could add up to more than 36 years")
+  })
+}
+
 test "a trace may come from Windows" with scenarios {
   with_game(() => {
     expected = run_command("plan sizes cave")
