@@ -28,6 +28,8 @@
 - A copy's distance is measured to its first sector, and a tie goes to the copy ahead of the head.
 - No copy is the original, so any of an asset's copies may be dropped while another remains.
 - A copy that no level opens stays if closing its gap would make some read open a worse copy.
+- `build` prints its report just before it replaces the volume, so only the exit code says that it
+  succeeded. If the report can't be printed, the build fails.
 - The same inputs always give the same volume.
 - Names must match exactly. Input files are UTF-8, and may have blank lines, CR LF or a byte-order
   mark. They have no comments.

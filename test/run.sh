@@ -33,6 +33,13 @@ cp game.vol bad.vol
 printf 'some damage here' | dd of=bad.vol bs=1 seek=$((1231 * 2048 + 2499984)) conv=notrunc 2> err
 refuses 'at sectors 4 and 1231 differ' check bad.vol
 
+# A build that can't print its report has failed, so it leaves the last volume.
+cp game.vol last.vol
+code=0
+"$PROGRAM" build assets cave -o game.vol > /dev/full 2> err || code=$?
+[ "$code" = 1 ]
+cmp game.vol last.vol
+
 # A link can't hide that the volume would replace an input, and no asset is silently left out.
 ln -s assets/cave/map link.vol
 refuses 'among the assets' build assets cave -o link.vol
