@@ -14,6 +14,7 @@ import crc
 import cursor
 import ./catalog { Asset, Catalog }
 import ./disc { ByteCount, sector_bytes }
+import ./rules { data_sectors }
 
 const magic = "DISCVOL1"
 const header_bytes = 24
@@ -32,16 +33,11 @@ pub fn size_in_sectors(catalog: Catalog, copies: Size) -> Int {
 
 // The size of the whole volume, if it has these copies.
 pub fn volume_sectors(catalog: Catalog, order: [u32]) -> Int {
-  claim result
-    == size_in_sectors(catalog, order.size) + order.sum(asset => copy_sectors(catalog, asset))
+  claim result == size_in_sectors(catalog, order.size) + data_sectors(catalog, order)
 
   var sectors = size_in_sectors(catalog, order.size)
   for asset in order { sectors += catalog.assets[asset].sectors() }
   sectors
-}
-
-spec fn copy_sectors(catalog: Catalog, asset: Int) -> Int {
-  if catalog.assets.get(asset) is some(found) { max((found.bytes + 2047) / 2048, 1) } else { 0 }
 }
 
 // Returns the directory, padded to a whole sector.

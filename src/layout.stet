@@ -1,17 +1,39 @@
 // Where the copies of the assets are. They lie end to end, and a copy's slot is its place in that
 // row. Sectors are counted from the first copy, so the directory's size doesn't move anything.
 import ./catalog { Catalog }
-import ./groups { Groups }
+import ./groups { Groups, are_positions_of }
+import ./rules { Row, data_sectors, row_of }
 
 pub type Layout {
   pub readonly order: List<u32>,   // the asset in each slot
   pub readonly starts: List<Int>,  // each slot's first sector, and then the end of the last
   copies: Groups,
 }
+  claim @starts.size == @order.size + 1 and @starts[0] == 0
+  claim are_rising(@starts)
+  claim @copies.keys == @order
+
+pub spec fn are_rising(starts: [Int]) -> Bool {
+  every j in 0..starts.size {
+    every i in 0..j { starts[i] < starts[j] }
+  }
+}
+
+pub spec fn Layout.row(self) -> Row { Row { order: @order, starts: @starts } }
+
+// Whether each copy takes the room that this catalog gives its asset.
+pub spec fn Layout.is_of(self, catalog: Catalog) -> Bool {
+  @row() == row_of(catalog, @order) and every asset in @order { asset < catalog.assets.size }
+}
 
 pub fn Layout.new(catalog: Catalog, take order: List<u32>) -> Layout {
+  claim result.order == old order and result.is_of(catalog)
+
   var starts = List.filled(order.size + 1, 0)
   for slot, asset in order {
+    invariant every done in 0..slot + 1 { starts[done] == data_sectors(catalog, order[..done]) }
+    invariant are_rising(starts[..slot + 1])
+
     starts[slot + 1] = starts[slot] + catalog.assets[asset].sectors()
   }
 
@@ -20,6 +42,7 @@ pub fn Layout.new(catalog: Catalog, take order: List<u32>) -> Layout {
 }
 
 pub fn alphabetical(catalog: Catalog) -> Layout {
+  claim result.is_of(catalog)
   claim result.order.size == catalog.assets.size
   claim every slot, asset in result.order { asset == slot }
 
@@ -33,19 +56,28 @@ pub fn Layout.sectors_in(self, slot: Int) -> Int { @starts[slot + 1] - @starts[s
 // How many sectors lie between the starts of two slots. Either may be the end of the row.
 pub fn Layout.distance(self, from: Int, to: Int) -> Int { (@starts[to] - @starts[from]).abs() }
 
-// The slots are in rising order.
-pub fn Layout.slots_of(self, asset: u32) -> [u32] { @copies.positions_of(asset) }
+pub fn Layout.slots_of(self, asset: u32) -> [u32] {
+  claim are_positions_of(result, @order, asset)
+
+  @copies.positions_of(asset)
+}
 
 // The file system's rule. Returns the slot of the copy whose start is nearest the sector that the
 // head is on. If two are equally near, it takes the one ahead.
 pub fn Layout.nearest(self, asset: u32, head: Int) -> Int {
+  claim @row().is_nearest(asset, head, result)
+
   nearest_of(@slots_of(asset), @starts, head)
 }
 
 fn nearest_of(slots: [u32], starts: [Int], head: Int) -> Int {
+  proved require are_in_disc_order(slots, starts)
   claim any slot in slots { slot == result }
-  claim if are_in_disc_order(slots, starts) {
-    every slot in slots { (starts[result] - head).abs() <= (starts[slot] - head).abs() }
+  claim every slot in slots { (starts[result] - head).abs() <= (starts[slot] - head).abs() }
+  claim every slot in slots {
+    if (starts[result] - head).abs() == (starts[slot] - head).abs() {
+      starts[slot] <= starts[result]
+    }
   }
 
   passed = slots.partition_point(slot => starts[slot] < head)
