@@ -2,7 +2,7 @@
 // row. Sectors are counted from the first copy, so the directory's size doesn't move anything.
 import ./catalog { Catalog }
 import ./groups { Groups, are_positions_of }
-import ./rules { Row, data_sectors, row_of }
+import ./rules { Row, alphabetical_order, data_sectors, row_of }
 
 pub type Layout {
   pub readonly order: List<u32>,   // the asset in each slot
@@ -42,7 +42,7 @@ pub fn Layout.new(catalog: Catalog, take order: List<u32>) -> Layout {
 }
 
 pub fn alphabetical(catalog: Catalog) -> Layout {
-  claim result.is_of(catalog)
+  claim result.is_of(catalog) and result.order == alphabetical_order(catalog)
   claim result.order.size == catalog.assets.size
   claim every slot, asset in result.order { asset == slot }
 

@@ -5,6 +5,7 @@ import ./game { Game }
 import ./layout { Layout, alphabetical }
 import ./offers { Offer, best_offers, order_with }
 import ./replay { load_time }
+import ./rules { alphabetical_order, total_time }
 import ./worth { order_without, useless_copies }
 
 // How many replays a round may spend on finding the good offers among bad ones.
@@ -34,7 +35,9 @@ fn is_allowed(game: Game, layout: Layout) -> Bool {
 }
 
 spec fn is_sound(game: Game, timed: Timed) -> Bool {
-  is_allowed(game, timed.layout) and timed.time == load_time(game, timed.layout)
+  is_allowed(game, timed.layout)
+    and timed.layout.is_of(game.catalog)
+    and timed.time == total_time(game, timed.layout.order)
 }
 
 // Every proposal comes through here, so a mistake in one of the stages can't reach the disc.
@@ -54,8 +57,9 @@ pub fn plan(game: Game) -> Layout {
   }
 
   claim if succeeds { game.catalog.is_covered_by(result.order) }
+  claim if succeeds { result.is_of(game.catalog) }
   claim if succeeds {
-    load_time(game, result) <= load_time(game, alphabetical(game.catalog))
+    total_time(game, result.order) <= total_time(game, alphabetical_order(game.catalog))
   }
 
   claim if succeeds { useless_copies(game, result).is_empty() }

@@ -4,10 +4,17 @@ import parallel
 import ./disc { Disc }
 import ./game { Game }
 import ./layout { Layout }
+import ./rules { only_one_is_nearest, total_time }
 
 pub data Tally { seeks: Int = 0, sectors_crossed: Int = 0, sectors_read: Int = 0 }
 
+pub spec fn Tally.exact_time(self, disc: Disc) -> Int {
+  @seeks * disc.seek + @sectors_crossed * disc.travel + @sectors_read * disc.transfer
+}
+
 pub fn Tally.time(self, disc: Disc) -> Int {
+  claim result == @exact_time(disc)
+
   @seeks * disc.seek + @sectors_crossed * disc.travel + @sectors_read * disc.transfer
 }
 
@@ -17,30 +24,43 @@ pub fn Tally.add(edit self, other: Tally) {
   @sectors_read += other.sectors_read
 }
 
-// Calls visit for each of a level's reads, with where the head was and the slot that it opened.
-inline fn follow(layout: Layout, reads: [u32], visit: fn(Int, Int)) {
-  var head = 0
-  for asset in reads {
-    is_next = head < layout.order.size and layout.order[head] == asset
-    slot = if is_next { head } else { layout.nearest(asset, layout.starts[head]) }
-    visit(head, slot)
-    head = slot + 1
-  }
+// Returns the slot that a read opens.
+inline fn opened_slot(layout: Layout, asset: u32, head: Int) -> Int {
+  claim layout.row().is_nearest(asset, layout.starts[head], result)
+  claim result == layout.row().nearest(asset, layout.starts[head])
+
+  is_next = head < layout.order.size and layout.order[head] == asset
+  slot = if is_next { head } else { layout.nearest(asset, layout.starts[head]) }
+  proof only_one_is_nearest(layout.row(), asset, layout.starts[head], slot)
+  slot
 }
 
 pub fn load_level(layout: Layout, reads: [u32]) -> Tally {
-  var tally = Tally {}
-  follow(layout, reads, (head, slot) => {
+  claim every disc: Disc {
+    result.exact_time(disc) == layout.row().level_time(disc, reads)
+  }
+
+  var tally = Tally {}, head = 0
+  for done, asset in reads {
+    invariant layout.starts.get(head) == layout.row().head_after(reads[..done])
+    invariant every disc: Disc {
+      tally.exact_time(disc) == layout.row().level_time(disc, reads[..done])
+    }
+
+    slot = opened_slot(layout, asset, head)
     tally.seeks += Int(head != slot)
     tally.sectors_crossed += layout.distance(head, slot)
     tally.sectors_read += layout.sectors_in(slot)
-  })
+    head = slot + 1
+  }
 
   tally
 }
 
 // The total for all the levels, in nanoseconds. This is what the planner lowers.
 pub fn load_time(game: Game, layout: Layout) -> Int {
+  claim if layout.is_of(game.catalog) { result == total_time(game, layout.order) }
+
   parallel
     .map(game.traces.levels, level => load_level(layout, game.reads_of(level)).time(game.disc))
     .sum()
@@ -56,12 +76,15 @@ pub data Route {
 pub fn Route.new(game: Game, layout: Layout) -> Route {
   var heads = List<u32>(), slots = List<u32>(), crossings = List.filled(layout.starts.size, 0)
   for level in game.traces.levels {
-    follow(layout, game.reads_of(level), (head, slot) => {
+    var head = 0
+    for asset in game.reads_of(level) {
+      slot = opened_slot(layout, asset, head)
       heads.push(u32(head))
       slots.push(u32(slot))
       crossings[min(head, slot)] += 1
       crossings[max(head, slot)] -= 1
-    })
+      head = slot + 1
+    }
   }
 
   for slot in 1..crossings.size { crossings[slot] += crossings[slot - 1] }

@@ -1,6 +1,8 @@
 // The disc's rules, in the words that the claims use. None of this is ever run, and it calls none
 // of the program's code, so that one slip can't change both.
 import ./catalog { Catalog }
+import ./disc { Disc }
+import ./game { Game }
 
 // ## Where the copies are
 
@@ -29,6 +31,11 @@ pub spec fn row_of(catalog: Catalog, order: [u32]) -> Row {
   Row { order, starts }
 }
 
+// One copy of each asset. A Catalog numbers its assets in the order of their names.
+pub spec fn alphabetical_order(catalog: Catalog) -> [u32] {
+  range_list(0, catalog.assets.size).map(asset => u32.wrap(asset))
+}
+
 // ## Which copy is opened
 
 // No other copy of the asset starts nearer the head, and any that's as near is behind this one.
@@ -39,4 +46,45 @@ pub spec fn Row.is_nearest(self, asset: u32, head: Int, slot: Int) -> Bool {
       own < others or (own == others and other <= slot)
     }
   }
+}
+
+pub spec fn Row.nearest(self, asset: u32, head: Int) -> Int {
+  opaque
+  range_list(0, @order.size).find_where(slot => @is_nearest(asset, head, slot)) else 0
+}
+
+pub proof fn only_one_is_nearest(row: Row, asset: u32, head: Int, slot: Int) {
+  require row.is_nearest(asset, head, slot)
+  claim row.nearest(asset, head) == slot
+}
+
+// ## How long a level takes
+
+// The head starts at the first copy, and each read leaves it at the end of the copy that it opened.
+pub spec fn Row.head_after(self, reads: [u32]) -> Int {
+  asset = reads.last() else return 0
+  @start(@nearest(asset, @head_after(reads[..reads.size - 1])) + 1)
+}
+
+pub spec fn seek_cost(disc: Disc, from: Int, to: Int) -> Int {
+  if from == to { 0 } else { disc.seek + disc.travel * (to - from).abs() }
+}
+
+pub spec fn Row.read_time(self, disc: Disc, asset: u32, head: Int) -> Int {
+  slot = @nearest(asset, head)
+  seek_cost(disc, head, @start(slot)) + disc.transfer * (@start(slot + 1) - @start(slot))
+}
+
+pub spec fn Row.level_time(self, disc: Disc, reads: [u32]) -> Int {
+  asset = reads.last() else return 0
+  earlier = reads[..reads.size - 1]
+  @level_time(disc, earlier) + @read_time(disc, asset, @head_after(earlier))
+}
+
+// The total modeled load time, if the copies are in this order.
+pub spec fn total_time(game: Game, order: [u32]) -> Int {
+  row = row_of(game.catalog, order)
+  game.traces.levels.sum(level => {
+    row.level_time(game.disc, game.traces.reads.slice(level.start, level.end) else [])
+  })
 }
