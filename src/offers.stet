@@ -20,6 +20,8 @@ pub data Offer { at: Size, first: Size, length: Size, sectors: Int, saving: Int 
 // Returns offers that each save more than `price` nanoseconds for each of their sectors, best value
 // first. They all fit on the disc together, and no two are at the same place or for the same read.
 pub fn best_offers(game: Game, layout: Layout, price: Int) -> List<Offer> {
+  proved require layout.is_of(game.catalog)
+
   route = Route(game, layout)
   departures = Groups(route.heads, layout.starts.size)
   survey = Survey { game, layout, route, price }

@@ -4,6 +4,8 @@ import parallel
 import ./disc { Disc }
 import ./game { Game }
 import ./layout { Layout }
+import ./proofs/playback { Playback, playback_of }
+import ./traces { end_of }
 import ./rules { only_one_is_nearest, total_time }
 
 pub data Tally { seeks: Int = 0, sectors_crossed: Int = 0, sectors_read: Int = 0 }
@@ -73,12 +75,37 @@ pub data Route {
   crossings: List<Int>,  // for each slot, how many seeks passed over it, and a 0 for the row's end
 }
 
+pub spec fn Route.is_of(self, playback: Playback) -> Bool {
+  @heads.size == playback.traces.reads.size
+    and are_moves_of(playback, @heads, @slots)
+    and @crossings.size == playback.row.starts.size
+    and every slot, count in @crossings { count == playback.crossings_before(@heads.size, slot) }
+}
+
+spec fn are_moves_of(playback: Playback, heads: [u32], slots: [u32]) -> Bool {
+  heads.size == slots.size
+    and every read in 0..heads.size { playback.is_move(read, heads[read], slots[read]) }
+}
+
 pub fn Route.new(game: Game, layout: Layout) -> Route {
+  proved require layout.is_of(game.catalog)
+  claim result.is_of(playback_of(game, layout.order))
+
+  spec playback = playback_of(game, layout.order)
   var heads = List<u32>(), slots = List<u32>(), crossings = List.filled(layout.starts.size, 0)
-  for level in game.traces.levels {
+  for number, level in game.traces.levels {
+    invariant heads.size == end_of(game.traces.levels, number)
+      and are_moves_of(playback, heads, slots)
+    invariant are_steps_in_crossings(playback, heads.size, crossings)
+
     var head = 0
-    for asset in game.reads_of(level) {
+    for done, asset in game.reads_of(level) {
+      invariant heads.size == level.start + done and are_moves_of(playback, heads, slots)
+      invariant are_steps_in_crossings(playback, heads.size, crossings)
+      invariant if heads.size < level.end { head == playback.head(heads.size) }
+
       slot = opened_slot(layout, asset, head)
+      prove playback.is_move(heads.size, head, slot)
       heads.push(u32(head))
       slots.push(u32(slot))
       crossings[min(head, slot)] += 1
@@ -87,9 +114,25 @@ pub fn Route.new(game: Game, layout: Layout) -> Route {
     }
   }
 
-  for slot in 1..crossings.size { crossings[slot] += crossings[slot - 1] }
+  spec steps = crossings
+  for slot in 1..crossings.size {
+    invariant every done in 0..slot {
+      crossings[done] == playback.crossings_before(heads.size, done)
+    }
+
+    invariant every later in slot..crossings.size { crossings[later] == steps[later] }
+
+    crossings[slot] += crossings[slot - 1]
+  }
 
   Route { heads, slots, crossings }
+}
+
+// Each item says how many more seeks have passed over its slot than over the one before.
+spec fn are_steps_in_crossings(playback: Playback, read: Int, steps: [Int]) -> Bool {
+  every slot, step in steps {
+    step == playback.crossings_before(read, slot) - playback.crossings_before(read, slot - 1)
+  }
 }
 
 pub fn Route.is_seek(self, read: Int) -> Bool { @heads[read] != @slots[read] }

@@ -20,6 +20,8 @@ const stride = 32
 // Returns the nanoseconds that each slot's copy saves, which may be negative. It's none for an
 // asset's only copy.
 pub fn worth_of_copies(game: Game, layout: Layout) -> List<Int?> {
+  proved require layout.is_of(game.catalog)
+
   route = Route(game, layout)
   duplicates = Duplicates(layout)
   upsets = Upsets(game, layout, route, duplicates)
@@ -182,6 +184,7 @@ fn Removal.nearest(self, asset: u32, head: Int) -> Int {
 // may each be useless only because of the other, so just one of them is listed. That also means
 // that every asset keeps a copy.
 pub fn useless_copies(game: Game, layout: Layout) -> List<Int> {
+  proved require layout.is_of(game.catalog)
   claim if result.is_empty() {
     every worth in worth_of_copies(game, layout) { is_earned(worth) }
   }
