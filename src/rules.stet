@@ -88,3 +88,20 @@ pub spec fn total_time(game: Game, order: [u32]) -> Int {
     row.level_time(game.disc, game.traces.reads.slice(level.start, level.end) else [])
   })
 }
+
+// ## What a duplicate saves
+
+pub spec fn is_duplicate(order: [u32], slot: Int) -> Bool {
+  0 <= slot < order.size
+    and any other in 0..order.size { other != slot and order[other] == order[slot] }
+}
+
+// How much longer the traces take with this copy left out, and the gap closed.
+pub spec fn worth_of(game: Game, order: [u32], slot: Int) -> Int {
+  opaque
+  if 0 <= slot < order.size {
+    total_time(game, order.without(slot)) - total_time(game, order)
+  } else {
+    0
+  }
+}

@@ -13,9 +13,11 @@ pub spec fn playback_of(game: Game, order: [u32]) -> Playback {
 
 pub spec fn Playback.asset(self, read: Int) -> u32 { @traces.reads.get(read) else 0 }
 
+pub spec fn Playback.is_first(self, read: Int) -> Bool { read <= 0 or @traces.begins_level(read) }
+
 // The slot whose start the head is on, just before this read.
 pub spec fn Playback.head(self, read: Int) -> Int {
-  if read <= 0 or @traces.begins_level(read) { return 0 }
+  if @is_first(read) { return 0 }
   @row.nearest(@asset(read - 1), @row.start(@head(read - 1))) + 1
 }
 
