@@ -5,7 +5,7 @@ import ./game { Game }
 import ./layout { Layout, alphabetical }
 import ./offers { Offer, best_offers, order_with }
 import ./replay { load_time }
-import ./rules { alphabetical_order, total_time }
+import ./rules { alphabetical_order, has_no_waste, total_time }
 import ./worth { order_without, useless_copies }
 
 // How many replays a round may spend on finding the good offers among bad ones.
@@ -62,7 +62,7 @@ pub fn plan(game: Game) -> Layout {
     total_time(game, result.order) <= total_time(game, alphabetical_order(game.catalog))
   }
 
-  claim if succeeds { useless_copies(game, result).is_empty() }
+  claim if succeeds { has_no_waste(game, result.order) }
 
   plain = alphabetical(game.catalog)
   needed = volume_sectors(game.catalog, plain.order)
@@ -125,7 +125,7 @@ fn add_duplicates(game: Game, edit best: Timed, price: Int) {
 fn drop_useless_copies(game: Game, edit best: Timed) -> Bool {
   proved require is_sound(game, best)
   claim is_sound(game, best) and best.time <= old best.time
-  claim result or useless_copies(game, best.layout).is_empty()
+  claim result or has_no_waste(game, best.layout.order)
 
   useless = useless_copies(game, best.layout)
 
@@ -138,10 +138,8 @@ fn drop_useless_copies(game: Game, edit best: Timed) -> Bool {
       return true
     }
 
-    if count == 1 {
-      panic("a copy's worth is exact, so one useless copy can always go")
-    }
-
+    // A copy's worth is exact, so one useless copy can always go.
+    prove count > 1
     count /= 2
   }
 

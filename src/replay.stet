@@ -140,3 +140,19 @@ pub fn Route.is_seek(self, read: Int) -> Bool { @heads[read] != @slots[read] }
 // Whether there's such a read, in the same level as the one before it. Only a level's first read
 // finds the head at slot 0.
 pub fn Route.goes_on_to(self, read: Int) -> Bool { read < @heads.size and @heads[read] != 0 }
+
+pub proof fn levels_begin_at_zero(route: Route, playback: Playback, read: Int) {
+  require route.is_of(playback)
+  claim if route.heads.get(read) is some(head) {
+    (head == 0) == playback.is_first(read)
+      and head == playback.head(read)
+      and head <= playback.row.order.size
+  }
+
+  if 0 <= read < route.heads.size {
+    prove playback.is_move(read, route.heads[read], route.slots[read])
+    if read > 0 {
+      prove playback.is_move(read - 1, route.heads[read - 1], route.slots[read - 1])
+    }
+  }
+}

@@ -105,3 +105,11 @@ pub spec fn worth_of(game: Game, order: [u32], slot: Int) -> Int {
     0
   }
 }
+
+pub spec fn is_wasted(game: Game, order: [u32], slot: Int) -> Bool {
+  is_duplicate(order, slot) and worth_of(game, order, slot) <= 0
+}
+
+pub spec fn has_no_waste(game: Game, order: [u32]) -> Bool {
+  every slot in 0..order.size { not is_wasted(game, order, slot) }
+}

@@ -140,7 +140,9 @@ pub spec fn Gap.is_at(self, read: Int, head: Int) -> Bool {
       or @closed_row.start(@closed().head(read)) == @start(head))
 }
 
-pub spec fn Gap.is_on_old_route(self, read: Int) -> Bool { @is_at(read, @full.head(read)) }
+pub spec fn Gap.is_on_old_route(self, read: Int) -> Bool {
+  read >= @full.traces.reads.size or @is_at(read, @full.head(read))
+}
 
 // Whether a read that finds the head where it was opens the same copy, and seeks if it did.
 pub spec fn Gap.is_unmoved(self, read: Int) -> Bool {
