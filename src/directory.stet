@@ -14,7 +14,7 @@ import crc
 import cursor
 import ./catalog { Asset, Catalog }
 import ./disc { ByteCount, sector_bytes }
-import ./rules { data_sectors }
+import ./rules { directory_sectors, volume_size }
 
 const magic = "DISCVOL1"
 const header_bytes = 24
@@ -28,12 +28,14 @@ pub fn size_in_bytes(catalog: Catalog, copies: Size) -> Int {
 }
 
 pub fn size_in_sectors(catalog: Catalog, copies: Size) -> Int {
+  claim result == directory_sectors(catalog, copies)
+
   size_in_bytes(catalog, copies).ceil_div(sector_bytes)
 }
 
 // The size of the whole volume, if it has these copies.
 pub fn volume_sectors(catalog: Catalog, order: [u32]) -> Int {
-  claim result == size_in_sectors(catalog, order.size) + data_sectors(catalog, order)
+  claim result == volume_size(catalog, order)
 
   var sectors = size_in_sectors(catalog, order.size)
   for asset in order { sectors += catalog.assets[asset].sectors() }
@@ -42,7 +44,7 @@ pub fn volume_sectors(catalog: Catalog, order: [u32]) -> Int {
 
 // Returns the directory, padded to a whole sector.
 pub fn encode(catalog: Catalog, order: [u32]) -> List<u8> {
-  claim result.size == size_in_sectors(catalog, order.size) * sector_bytes
+  claim result.size == directory_sectors(catalog, order.size) * sector_bytes
 
   var out = copy magic.bytes
   out.put_le64(u64(size_in_bytes(catalog, order.size)))

@@ -5,7 +5,7 @@ import ./game { Game }
 import ./layout { Layout, alphabetical }
 import ./offers { Offer, best_offers, order_with }
 import ./replay { load_time }
-import ./rules { alphabetical_order, has_no_waste, total_time }
+import ./rules { alphabetical_order, has_every_asset, has_no_waste, total_time, volume_size }
 import ./worth { order_without, useless_copies }
 
 // How many replays a round may spend on finding the good offers among bad ones.
@@ -35,7 +35,8 @@ fn is_allowed(game: Game, layout: Layout) -> Bool {
 }
 
 spec fn is_sound(game: Game, timed: Timed) -> Bool {
-  is_allowed(game, timed.layout)
+  has_every_asset(game.catalog, timed.layout.order)
+    and volume_size(game.catalog, timed.layout.order) <= game.disc.sectors
     and timed.layout.is_of(game.catalog)
     and timed.time == total_time(game, timed.layout.order)
 }
@@ -50,14 +51,10 @@ fn timed(game: Game, take layout: Layout) -> Timed {
 
 pub fn plan(game: Game) -> Layout {
   // A game is refused only if one copy of each asset is too much for the disc.
-  claim fails
-    == (volume_sectors(game.catalog, alphabetical(game.catalog).order) > game.disc.sectors)
-  claim if succeeds {
-    volume_sectors(game.catalog, result.order) <= game.disc.sectors
-  }
-
-  claim if succeeds { game.catalog.is_covered_by(result.order) }
+  claim fails == (volume_size(game.catalog, alphabetical_order(game.catalog)) > game.disc.sectors)
   claim if succeeds { result.is_of(game.catalog) }
+  claim if succeeds { volume_size(game.catalog, result.order) <= game.disc.sectors }
+  claim if succeeds { has_every_asset(game.catalog, result.order) }
   claim if succeeds {
     total_time(game, result.order) <= total_time(game, alphabetical_order(game.catalog))
   }

@@ -15,6 +15,28 @@ pub spec fn data_sectors(catalog: Catalog, order: [u32]) -> Int {
   order.sum(asset => copy_sectors(catalog, asset))
 }
 
+// By the format at the top of src/directory.stet.
+pub spec fn directory_sectors(catalog: Catalog, copies: Int) -> Int {
+  (28 + catalog.assets.size * 12 + catalog.assets.sum(asset => asset.name.size) + copies * 4 + 2047)
+    / 2048
+}
+
+// The sector where a slot starts, counted from the start of the disc.
+pub spec fn disc_sector(catalog: Catalog, order: [u32], slot: Int) -> Int {
+  directory_sectors(catalog, order.size) + row_of(catalog, order).start(slot)
+}
+
+// The sectors that a volume takes, with its directory and padding.
+pub spec fn volume_size(catalog: Catalog, order: [u32]) -> Int {
+  directory_sectors(catalog, order.size) + data_sectors(catalog, order)
+}
+
+// The bytes of the copy in this slot of a volume.
+pub spec fn copy_in(volume: [u8], catalog: Catalog, order: [u32], slot: Int) -> [u8]? {
+  start = disc_sector(catalog, order, slot) * 2048
+  volume.slice(start, start + (try catalog.assets.get(try order.get(slot))).bytes)
+}
+
 // The asset in each slot, and each slot's first sector followed by the end of the last.
 pub spec data Row { order: List<u32>, starts: List<Int> }
 
@@ -29,6 +51,12 @@ pub spec fn row_of(catalog: Catalog, order: [u32]) -> Row {
   starts = range_list(0, order.size + 1)
     .map(slot => data_sectors(catalog, order[..slot.clamp(0, order.size)]))
   Row { order, starts }
+}
+
+pub spec fn has_every_asset(catalog: Catalog, order: [u32]) -> Bool {
+  every asset in 0..catalog.assets.size {
+    any held in order { held == asset }
+  }
 }
 
 // One copy of each asset. A Catalog numbers its assets in the order of their names.

@@ -4,6 +4,7 @@ import ./catalog { Catalog }
 import ./directory { Damage }
 import ./disc { Sectors, max_sectors, sector_bytes }
 import ./layout { Layout }
+import ./rules { copy_in, directory_sectors, disc_sector, has_every_asset, volume_size }
 
 const chunk_bytes = 1 << 20
 
@@ -13,6 +14,8 @@ pub type Volume {
   pub readonly layout: Layout,
   pub readonly sectors: Sectors,
 }
+  claim @layout.is_of(@catalog) and has_every_asset(@catalog, @layout.order)
+  claim @sectors == volume_size(@catalog, @layout.order)
 
 pub type Fault =
   | damaged(Damage)
@@ -55,10 +58,21 @@ fn read_directory(file: io.File) -> directory.Directory {
 // Here sectors are counted from the start of the disc, where the directory is.
 fn Volume.first_data_sector(self) -> Int { @sectors - @layout.sectors() }
 
-pub fn Volume.sector_of(self, slot: Int) -> Int { @first_data_sector() + @layout.starts[slot] }
+pub fn Volume.sector_of(self, slot: Int) -> Int {
+  claim result == disc_sector(@catalog, @layout.order, slot)
+
+  @first_data_sector() + @layout.starts[slot]
+}
 
 // Returns the slot of the copy to open, if the head is on this sector.
 pub fn Volume.nearest(self, asset: u32, head: Sectors) -> Int {
+  claim @layout.order.get(result) == asset
+  claim every other, held in @layout.order {
+    own = (disc_sector(@catalog, @layout.order, result) - head).abs()
+    others = (disc_sector(@catalog, @layout.order, other) - head).abs()
+    held != asset or own < others or (own == others and other <= result)
+  }
+
   @layout.nearest(asset, head - @first_data_sector())
 }
 
@@ -87,6 +101,15 @@ pub fn Volume.check_copies(self) {
 fn Volume.bytes_in(self, slot: Int) -> Int { @catalog.assets[@layout.order[slot]].bytes }
 
 fn Volume.chunk(self, slot: Int, offset: Int) -> List<u8> {
+  proved require 0 <= offset
+  claim every volume: List<u8> {
+    if succeeds
+        and io.holds(@file.name, volume)
+        and copy_in(volume, @catalog, @layout.order, slot) is some(bytes) {
+      bytes.slice(offset, min(offset + chunk_bytes, bytes.size)) == result
+    }
+  }
+
   size = min(@bytes_in(slot) - offset, chunk_bytes)
   @file.read_exact(@sector_of(slot) * sector_bytes + offset, size) else fail @file.error(:changed)
 }
