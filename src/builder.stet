@@ -1,9 +1,14 @@
 // Makes a volume from a folder of assets.
+part proofs/builder
+
 import io
 import ./catalog { Asset, Catalog }
 import ./directory
 import ./disc { ByteCount, sector_bytes }
 import ./layout { Layout }
+import ./rules { are_copies_identical, copy_in, copy_sectors, disc_sector, volume_size }
+
+const chunk_bytes = 1 << 16
 
 // Every file in the folder or below it is an asset, named by its path from there.
 pub fn list_assets(folder: io.Folder) -> Catalog {
@@ -19,7 +24,8 @@ pub fn list_assets(folder: io.Folder) -> Catalog {
   Catalog(assets)
 }
 
-// Passes the volume to `add`, from start to end.
+// Passes the volume to `add`, from start to end. For the claims' sake, it also returns all that it
+// passed, so every call of `add` has to go through `put`.
 //
 // Each file is read only once, so its copies can't differ even if someone edits it meanwhile. That
 // means that an asset is held in memory from its first copy until its last.
@@ -28,36 +34,153 @@ pub fn write_volume(
   catalog: Catalog,
   layout: Layout,
   add: fn([u8]) fails io.Error,
-) {
-  add(directory.encode(catalog, layout.order))
+) -> Written {
+  proved require layout.is_of(catalog)
+  claim if succeeds { result.size == volume_size(catalog, layout.order) * 2048 }
+  claim if succeeds { are_copies_identical(result, catalog, layout.order) }
+
+  // If a file doesn't change meanwhile, each of its copies has its bytes.
+  claim never uses files except [files.read, add]
+  claim every contents: List<u8> {
+    every slot, number in layout.order {
+      if succeeds and io.holds(folder.name_of(catalog.assets[number].name), contents) {
+        copy_in(result, catalog, layout.order, slot) == contents
+      }
+    }
+  }
+
+  var written: Written = proof_only([])
+  put(directory.encode(catalog, layout.order), edit written, add)
 
   zeros = [u8(0); sector_bytes]
   var held = Map<u32, List<u8>>()
+  spec var copies = List<List<u8>>()
   for slot, number in layout.order {
+    invariant copies.size == slot and has_copies(written, catalog, layout.order, copies)
+    invariant are_alike(layout.order, copies, held)
+    invariant every contents: List<u8> {
+      every done, bytes in copies {
+        if io.holds(folder.name_of(catalog.assets[layout.order[done]].name), contents) {
+          bytes == contents
+        }
+      }
+    }
+
     asset = catalog.assets[number]
     slots = layout.slots_of(number)
+    spec before = written
+    spec held_before = held
     if slots.size == 1 {
-      read_asset(folder, asset, add)
+      stream_asset(folder, asset, edit written, add)
     } else {
-      edit bytes = held.get_or_insert(number, [])
-      if slot == slots[0] { read_asset(folder, asset, chunk => bytes.extend(chunk)) }
-      add(bytes)
+      if slot == slots[0] { held[number] = load_asset(folder, asset) }
+      put(held[number], edit written, add)
       if slot == slots[slots.size - 1] { _ = held.swap_remove(number) }
     }
 
-    add(zeros[..asset.sectors() * sector_bytes - asset.bytes])
+    spec bytes = written[before.size..]
+    prove written == before + bytes
+    prove every done in 0..slot {
+      if layout.order[done] == number { copies[done] == bytes }
+    }
+
+    prove bytes.size == asset.bytes by {
+      if slots[0] < slot {
+        prove copy_in(before, catalog, layout.order, slots[0]) == bytes
+      }
+    }
+
+    prove every later in slot + 1..layout.order.size {
+      if layout.order[later] == number { held.get(number) == bytes }
+    }
+
+    prove every other: u32 { other == number or held.get(other) == held_before.get(other) }
+    put(zeros[..asset.sectors() * sector_bytes - asset.bytes], edit written, add)
+    proof one_more_copy(before, written, catalog, layout.order, copies, bytes)
+    spec copies = copies + [bytes]
+  }
+
+  written
+}
+
+// The bytes that have been passed to `add`. They aren't kept when the program runs.
+pub type Written = ProofOnly<List<u8>>
+
+inline fn put(bytes: [u8], edit written: Written, add: fn([u8]) fails io.Error) {
+  add(bytes)
+  written = proof_only(written + bytes)
+}
+
+fn stream_asset(
+  folder: io.Folder,
+  asset: Asset,
+  edit written: Written,
+  add: fn([u8]) fails io.Error,
+) {
+  claim if succeeds {
+    written.size == old written.size + asset.bytes and (old written).is_prefix_of(written)
+  }
+
+  claim every contents: List<u8> {
+    if succeeds and io.holds(folder.name_of(asset.name), contents) {
+      written == old written + contents
+    }
+  }
+
+  with_asset(folder, asset, file => put_chunks(file, asset.bytes, edit written, add))
+}
+
+fn put_chunks(file: io.File, size: ByteCount, edit written: Written, add: fn([u8]) fails io.Error) {
+  claim if succeeds {
+    written.size == old written.size + size and (old written).is_prefix_of(written)
+  }
+
+  claim every contents: List<u8> {
+    if succeeds and io.holds(file.name, contents) {
+      size <= contents.size and written == old written + contents[..size]
+    }
+  }
+
+  var at = 0
+  while at < size {
+    invariant 0 <= at <= size
+      and written.size == old written.size + at
+      and (old written).is_prefix_of(written)
+    invariant every contents: List<u8> {
+      if io.holds(file.name, contents) {
+        at <= contents.size and written == old written + contents[..at]
+      }
+    }
+
+    chunk = read_part(file, at, min(size - at, chunk_bytes))
+    put(chunk, edit written, add)
+    at += chunk.size
   }
 }
 
-// Fails if the file isn't the size that was planned for, since that would move all that follows it.
-fn read_asset(folder: io.Folder, asset: Asset, add: fn([u8]) fails io.Error) {
-  file = folder.open(asset.name)
-  var size = 0
-  file.fail_if_changed(() => file.read_with(chunk => {
-    size += chunk.size
-    if size > asset.bytes { fail file.error(:changed) }
-    add(chunk)
-  }))
+fn load_asset(folder: io.Folder, asset: Asset) -> List<u8> {
+  claim if succeeds { result.size == asset.bytes }
+  claim every contents: List<u8> {
+    if succeeds and io.holds(folder.name_of(asset.name), contents) { result == contents }
+  }
 
-  if size < asset.bytes { fail file.error(:changed) }
+  with_asset(folder, asset, file => read_part(file, 0, asset.bytes))
+}
+
+// Fails if the file isn't the size that was planned for, since that would move all that follows it.
+inline fn with_asset<T: Owned>(
+  folder: io.Folder,
+  asset: Asset,
+  use: fn(io.File) -> T fails io.Error,
+) -> T {
+  file = folder.open(asset.name)
+  file.fail_if_changed(() => {
+    outcome = use(file)
+    if file.read_exact(asset.bytes, 1) is not none { fail file.error(:changed) }
+    outcome
+  })
+}
+
+fn read_part(file: io.File, at: Int, size: Int) -> List<u8> {
+  file.read_exact(at, size) else fail file.error(:changed)
 }

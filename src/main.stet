@@ -76,7 +76,7 @@ fn build(assets: cli.File, trace_files: [cli.File], how: Build, options: Options
   game = Game(catalog, read_traces(trace_files, catalog), options.disc(how.disc.bytes))
   layout = planner.plan(game)
   io.save_with(how.out.path(), add => {
-    builder.write_volume(folder, game.catalog, layout, add)
+    _ = builder.write_volume(folder, game.catalog, layout, add)
 
     // Printing can fail the build, so it has to come before the last volume is replaced.
     print_report(game, layout)

@@ -37,6 +37,14 @@ pub spec fn copy_in(volume: [u8], catalog: Catalog, order: [u32], slot: Int) -> 
   volume.slice(start, start + (try catalog.assets.get(try order.get(slot))).bytes)
 }
 
+pub spec fn are_copies_identical(volume: [u8], catalog: Catalog, order: [u32]) -> Bool {
+  every slot, asset in order {
+    copy_in(volume, catalog, order, slot) is some(bytes) and every other, held in order {
+      held != asset or copy_in(volume, catalog, order, other) == bytes
+    }
+  }
+}
+
 // The asset in each slot, and each slot's first sector followed by the end of the last.
 pub spec data Row { order: List<u32>, starts: List<Int> }
 

@@ -16,7 +16,9 @@ fn check_reading(sizes: [Int], order: [u32], folders: Str) {
 
   folder = io.Folder.open_to_read("assets")
   catalog = list_assets(folder)
-  io.save_with("game.vol", add => write_volume(folder, catalog, Layout(catalog, order), add))
+  io.save_with("game.vol", add => {
+    _ = write_volume(folder, catalog, Layout(catalog, order), add)
+  })
 
   directory_bytes = 28 + sizes.size * (13 + folders.size) + order.size * 4
   var starts = List<Int>(), end = (directory_bytes + 2047) / 2048
