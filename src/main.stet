@@ -10,8 +10,12 @@ import ./layout { Layout }
 import ./options { Build, Options, Plan, Read }
 import ./planner
 import ./report
+import ./rules { has_every_asset, volume_size }
 import ./traces { Traces, parse_trace }
 import ./volume { Fault, Volume }
+
+// Only `build` changes any file.
+claim never uses files except [files.read, build]
 
 // A problem with a file that the command line names.
 data BadFile { name: Text, problem: Text }
@@ -62,10 +66,28 @@ fn plan(sizes: cli.File, trace_files: [cli.File], how: Plan, options: Options) {
 }
 
 fn build(assets: cli.File, trace_files: [cli.File], how: Build, options: Options) {
+  // It saves one file, which is the volume, and only once that's known not to be an input.
+  claim never uses files except [files.read, io.save_with]
+  claim io.save_with.calls.size <= 1 and builder.write_volume.calls.size <= 1
+  claim before io.save_with(path, _, _) {
+    path == how.out.path() and is_input(path, assets.path(), trace_files) returned false
+  }
+
+  // What it writes is the plan, and fits the disc that the command line gave.
+  claim if succeeds { builder.write_volume returned _ }
+  claim before builder.write_volume(_, catalog, layout, _) {
+    any planner.plan(game) returned planned {
+      identical(game.catalog, catalog) and planned.order == layout.order
+    }
+  }
+
+  claim before builder.write_volume(_, catalog, layout, _) {
+    volume_size(catalog, layout.order) * 2048 <= how.disc.bytes
+      and has_every_asset(catalog, layout.order)
+  }
+
   folder = io.Folder.open_to_read(assets.path())
-  is_input = io.is_within(how.out.path(), assets.path())
-    or trace_files.any(file => io.is_same_file(how.out.path(), file.path()))
-  if is_input {
+  if is_input(how.out.path(), assets.path(), trace_files) {
     fail BadFile {
       name: how.out.text(),
       problem: "the volume can't be a trace, or be among the assets",
@@ -81,6 +103,10 @@ fn build(assets: cli.File, trace_files: [cli.File], how: Build, options: Options
     // Printing can fail the build, so it has to come before the last volume is replaced.
     print_report(game, layout)
   })
+}
+
+fn is_input(path: Path, assets: Path, trace_files: [cli.File]) -> Bool {
+  io.is_within(path, assets) or trace_files.any(file => io.is_same_file(path, file.path()))
 }
 
 fn replay(file: cli.File, trace_files: [cli.File], options: Options) {

@@ -127,6 +127,13 @@ test "a volume can't overwrite an input, or become an asset" with scenarios {
   })
 }
 
+test "a volume never goes into the part of a sector that ends the disc" with scenarios {
+  with_game(() => {
+    expect run_command("build assets cave town --disc 30719 -o game.vol").exit_code == 0
+    expect read_file_bytes("game.vol")?.size == 14 * 2048
+  })
+}
+
 test "whatever fails, the volume is the old one or the new one" with scenarios {
   with_game(() => {
     expect run_command("build assets cave -o game.vol").exit_code == 0
