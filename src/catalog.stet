@@ -17,7 +17,16 @@ pub type Catalog {
   numbers: Map<Text, u32>,
 }
   claim @name_bytes == @assets.sum(asset => asset.name.size)
-  claim every i in 1..@assets.size { @assets[i - 1].name <= @assets[i].name }
+  claim are_alphabetical(@assets)
+  claim every number, asset in @assets { @numbers.get(asset.name) == number }
+  claim every name, number in @numbers { @assets.get(number) is some(asset) and asset.name == name }
+
+// No name comes twice, either.
+pub spec fn are_alphabetical(assets: [Asset]) -> Bool {
+  every j in 0..assets.size {
+    every i in 0..j { assets[i].name < assets[j].name }
+  }
+}
 
 pub type CatalogError = bad_line(Int) | listed_twice(Text)
 
@@ -31,9 +40,15 @@ CatalogError is Shown {
 }
 
 pub fn Catalog.new(take assets: List<Asset>) -> Catalog {
+  claim if succeeds { is_permutation(result.assets, old assets) }
+  claim if are_alphabetical(old assets) { succeeds and result.assets == old assets }
+
   assets.sort_by(asset => asset.name[..])
   var numbers = Map<Text, u32>()
   for number, asset in assets {
+    invariant every earlier, known in assets[..number] { numbers.get(known.name) == earlier }
+    invariant every name, earlier in numbers { earlier < number and assets[earlier].name == name }
+
     if numbers.has(asset.name) { fail CatalogError.listed_twice(asset.name) }
     numbers[asset.name] = u32(number)
   }
@@ -42,7 +57,15 @@ pub fn Catalog.new(take assets: List<Asset>) -> Catalog {
   Catalog { assets, name_bytes, numbers }
 }
 
-pub fn Catalog.find(self, name: Str) -> u32? { @numbers.get(name) }
+pub fn Catalog.find(self, name: Str) -> u32? {
+  claim if result is some(number) {
+    @assets.get(number) is some(asset) and asset.name == name
+  } else {
+    every asset in @assets { asset.name != name }
+  }
+
+  @numbers.get(name)
+}
 
 // Whether these numbers include every asset's.
 pub fn Catalog.is_covered_by(self, numbers: [u32]) -> Bool {
