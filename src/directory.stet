@@ -10,9 +10,11 @@
 //
 // The copies follow. The directory and each copy are padded with zeros to a whole sector. Since no
 // positions are stored, no directory can describe copies that overlap.
+part proofs/directory
+
 import crc
 import cursor
-import ./catalog { Asset, Catalog }
+import ./catalog { Asset, Catalog, are_alphabetical }
 import ./disc { ByteCount, sector_bytes }
 import ./rules { directory_sectors, volume_size }
 
@@ -45,31 +47,56 @@ pub fn volume_sectors(catalog: Catalog, order: [u32]) -> Int {
 // Returns the directory, padded to a whole sector.
 pub fn encode(catalog: Catalog, order: [u32]) -> List<u8> {
   claim result.size == directory_sectors(catalog, order.size) * sector_bytes
+  claim Listing { assets: catalog.assets, order }.is_at_start_of(result)
 
   var out = copy magic.bytes
   out.put_le64(u64(size_in_bytes(catalog, order.size)))
-  out.put_le32(u32(catalog.assets.size))
-  out.put_le32(u32(order.size))
-  for number, asset in catalog.assets {
-    invariant out.size
-      == header_bytes
-        + number * bytes_per_asset
-        + catalog.assets[..number].sum(each => each.name.size)
+  spec prefix = out
+  put_entries(catalog.assets, order, edit out)
+  spec listing = Listing { assets: catalog.assets, order }
+  prove prefix == magic.bytes + eight_bytes(u64.wrap(listing.entry_bytes().size + 20))
+  prove out == listing.checked_bytes()
+  out.put_le32(crc.crc32(0, out))
+  prove out == listing.checked_bytes() + four_bytes(crc.crc32_of(0, listing.checked_bytes()))
+  out.grow_to(out.size.round_up(sector_bytes), 0)
+  out
+}
 
-    out.put_le64(u64(asset.bytes))
-    out.put_le32(u32(asset.name.size))
-    out.extend(asset.name)
+fn put_entries(assets: [Asset], order: [u32], edit out: List<u8>) {
+  spec listing = Listing { assets, order }
+  claim listing.has_room() and out == old out + listing.entry_bytes()
+  claim out.size
+    == old out.size
+      + 8
+      + assets.size * bytes_per_asset
+      + assets.sum(asset => asset.name.size)
+      + order.size * bytes_per_copy
+
+  out.put_le32(u32(assets.size))
+  out.put_le32(u32(order.size))
+  for number, asset in assets {
+    invariant out == old out + listing.count_bytes() + assets[..number].flat_map(asset_bytes)
+    invariant out.size
+      == old out.size + 8 + number * bytes_per_asset + assets[..number].sum(each => each.name.size)
+
+    put_asset(asset, edit out)
   }
 
+  spec before = out
   for slot, asset in order {
-    invariant out.size == size_in_bytes(catalog, slot) - checksum_bytes
+    invariant out == before + order[..slot].flat_map(four_bytes)
+      and out.size == before.size + slot * bytes_per_copy
 
     out.put_le32(asset)
   }
+}
 
-  out.put_le32(crc.crc32(0, out))
-  out.grow_to(out.size.round_up(sector_bytes), 0)
-  out
+fn put_asset(asset: Asset, edit out: List<u8>) {
+  claim out == old out + asset_bytes(asset) and asset.name.size < 1 << 32
+
+  out.put_le64(u64(asset.bytes))
+  out.put_le32(u32(asset.name.size))
+  out.extend(asset.name)
 }
 
 pub data Directory { catalog: Catalog, order: List<u32> }
@@ -106,6 +133,19 @@ pub fn decode(bytes: [u8]) -> Directory {
 
   claim if succeeds { result.catalog.is_covered_by(result.order) }
 
+  // Decoding undoes encoding.
+  claim every listing: Listing {
+    if listing.is_at_start_of(bytes) and listing.is_valid() {
+      succeeds and result.catalog.assets == listing.assets and result.order == listing.order
+    }
+  }
+
+  prove every listing: Listing {
+    if listing.is_at_start_of(bytes) { listing.is_framed_in(bytes) }
+  } by {
+    is_framed(listing, bytes)
+  }
+
   size = declared_size(bytes)
   if size > bytes.size { fail Damage.truncated }
 
@@ -129,18 +169,62 @@ pub fn decode(bytes: [u8]) -> Directory {
 
 // The lists grow as entries are read, so a false count can't use up the memory.
 fn read_entries(bytes: [u8]) -> (List<Asset>, List<u32>) {
-  var input = cursor.new(bytes), assets = List<Asset>(), order = List<u32>()
-  asset_count = input.le32()
-  copy_count = input.le32()
-  for _ in 0..asset_count {
-    size = ByteCount.of(input.le64()) else fail Damage.bad_asset
-    name_size = input.le32()
-    name = input.bytes(name_size).utf8() else fail Damage.bad_asset
-    assets.push(Asset { name, bytes: size })
+  claim every listing: Listing {
+    if listing.has_room() and bytes == listing.entry_bytes() {
+      succeeds and result.0 == listing.assets and result.1 == listing.order
+    }
   }
 
-  for _ in 0..copy_count { order.push(input.le32()) }
+  var input = cursor.new(bytes), assets = List<Asset>(), order = List<u32>()
+  asset_count = read_number(edit input)
+  copy_count = read_number(edit input)
+  for number in 0..asset_count {
+    invariant every listing: Listing {
+      if listing.has_room() and bytes == listing.entry_bytes() {
+        asset_count == listing.assets.size
+          and copy_count == listing.order.size
+          and assets == listing.assets[..number]
+          and input.rest
+            == listing.assets[number..].flat_map(asset_bytes) + listing.order.flat_map(four_bytes)
+      }
+    }
+
+    assets.push(read_asset(edit input))
+  }
+
+  for slot in 0..copy_count {
+    invariant every listing: Listing {
+      if listing.has_room() and bytes == listing.entry_bytes() {
+        order == listing.order[..slot] and input.rest == listing.order[slot..].flat_map(four_bytes)
+      }
+    }
+
+    order.push(read_number(edit input))
+  }
 
   if not input.is_at_end() { fail Damage.bad_counts }
   (assets, order)
+}
+
+fn read_asset(edit input: cursor.Cursor) -> Asset {
+  claim every asset: Asset {
+    if asset.name.size < 1 << 32 and (old input.rest).starts_with(asset_bytes(asset)) {
+      succeeds and result == asset and old input.rest == asset_bytes(asset) + input.rest
+    }
+  }
+
+  size = ByteCount.of(input.le64()) else fail Damage.bad_asset
+  name_size = input.le32()
+  name = input.bytes(name_size).utf8() else fail Damage.bad_asset
+  Asset { name, bytes: size }
+}
+
+fn read_number(edit input: cursor.Cursor) -> u32 {
+  claim every number: u32 {
+    if (old input.rest).starts_with(four_bytes(number)) {
+      succeeds and result == number and old input.rest == four_bytes(number) + input.rest
+    }
+  }
+
+  input.le32()
 }
