@@ -3,9 +3,10 @@ part proofs/builder
 
 import io
 import ./catalog { Asset, Catalog }
-import ./directory
+import ./directory { Listing, holds_for_longer }
 import ./disc { ByteCount, sector_bytes }
 import ./layout { Layout }
+import ./output { Written, put }
 import ./rules { are_copies_identical, copy_in, copy_sectors, disc_sector, volume_size }
 
 const chunk_bytes = 1 << 16
@@ -37,6 +38,10 @@ pub fn write_volume(
 ) -> Written {
   proved require layout.is_of(catalog)
   claim if succeeds { result.size == volume_size(catalog, layout.order) * 2048 }
+  claim if succeeds {
+    Listing { assets: catalog.assets, order: layout.order }.is_at_start_of(result)
+  }
+
   claim if succeeds { are_copies_identical(result, catalog, layout.order) }
 
   // If a file doesn't change meanwhile, each of its copies has its bytes.
@@ -51,13 +56,14 @@ pub fn write_volume(
 
   var written: Written = proof_only([])
   put(directory.encode(catalog, layout.order), edit written, add)
+  spec header = written
 
   zeros = [u8(0); sector_bytes]
   var held = Map<u32, List<u8>>()
   spec var copies = List<List<u8>>()
   for slot, number in layout.order {
     invariant copies.size == slot and has_copies(written, catalog, layout.order, copies)
-    invariant are_alike(layout.order, copies, held)
+    invariant header.is_prefix_of(written) and are_alike(layout.order, copies, held)
     invariant every contents: List<u8> {
       every done, bytes in copies {
         if io.holds(folder.name_of(catalog.assets[layout.order[done]].name), contents) {
@@ -100,15 +106,8 @@ pub fn write_volume(
     spec copies = copies + [bytes]
   }
 
+  proof holds_for_longer(Listing { assets: catalog.assets, order: layout.order }, header, written)
   written
-}
-
-// The bytes that have been passed to `add`. They aren't kept when the program runs.
-pub type Written = ProofOnly<List<u8>>
-
-inline fn put(bytes: [u8], edit written: Written, add: fn([u8]) fails io.Error) {
-  add(bytes)
-  written = proof_only(written + bytes)
 }
 
 fn stream_asset(

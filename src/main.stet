@@ -131,7 +131,7 @@ fn read_asset(file: cli.File, name: Str, how: Read) {
     else fail BadFile { name: file.text(), problem: "there's no asset named {name}" }
   slot = opened.nearest(asset, how.head)
   io.print_error("reading the copy at sector {opened.sector_of(slot)}")
-  io.with_stdout(add => opened.read(slot, add))
+  io.with_stdout(add => { _ = opened.read(slot, add) })
 }
 
 fn check(file: cli.File) {

@@ -1,9 +1,10 @@
 // The file system, which reads a finished volume.
 import io
 import ./catalog { Catalog }
-import ./directory { Damage }
+import ./directory { Damage, Listing, declared_size_is_enough }
 import ./disc { Sectors, max_sectors, sector_bytes }
 import ./layout { Layout }
+import ./output { Written, put }
 import ./rules { copy_in, directory_sectors, disc_sector, has_every_asset, volume_size }
 
 const chunk_bytes = 1 << 20
@@ -16,6 +17,8 @@ pub type Volume {
 }
   claim @layout.is_of(@catalog) and has_every_asset(@catalog, @layout.order)
   claim @sectors == volume_size(@catalog, @layout.order)
+
+pub spec fn Volume.name(self) -> Str { @file.name }
 
 pub type Fault =
   | damaged(Damage)
@@ -35,6 +38,21 @@ Fault is Shown {
 }
 
 pub fn open(path: Path) -> Volume {
+  claim never uses files except [files.read]
+  claim if succeeds { result.name() == path.display() }
+
+  // It finds the assets and the copies that the builder listed.
+  claim every volume: List<u8> {
+    every listing: Listing {
+      if succeeds
+          and io.holds(path.display(), volume)
+          and listing.is_valid()
+          and listing.is_at_start_of(volume) {
+        result.catalog.assets == listing.assets and result.layout.order == listing.order
+      }
+    }
+  }
+
   file = io.open(path)
   contents = read_directory(file) catch Damage(damage) { fail Fault.damaged(damage) }
 
@@ -49,8 +67,30 @@ pub fn open(path: Path) -> Volume {
 }
 
 fn read_directory(file: io.File) -> directory.Directory {
+  claim if succeeds { has_every_asset(result.catalog, result.order) }
+  claim every volume: List<u8> {
+    every listing: Listing {
+      if succeeds
+          and io.holds(file.name, volume)
+          and listing.is_valid()
+          and listing.is_at_start_of(volume) {
+        result.catalog.assets == listing.assets and result.order == listing.order
+      }
+    }
+  }
+
   prefix = file.read_exact(0, directory.size_prefix_bytes) else fail Damage.not_a_volume
   size = directory.declared_size(prefix)
+  prove every volume: List<u8> {
+    every listing: Listing {
+      if io.holds(file.name, volume) and listing.is_at_start_of(volume) {
+        size <= volume.size and listing.is_at_start_of(volume[..size])
+      }
+    }
+  } by {
+    declared_size_is_enough(listing, volume)
+  }
+
   if size > file.size() { fail Damage.truncated }
   directory.decode(file.read_exact(0, size) else fail Damage.truncated)
 }
@@ -76,9 +116,32 @@ pub fn Volume.nearest(self, asset: u32, head: Sectors) -> Int {
   @layout.nearest(asset, head - @first_data_sector())
 }
 
-// Passes a copy's bytes to `add`, a chunk at a time.
-pub fn Volume.read(self, slot: Int, add: fn([u8]) fails io.Error) {
-  for offset in 0..@bytes_in(slot) by chunk_bytes { add(@chunk(slot, offset)) }
+// Passes a copy's bytes to `add`, a chunk at a time. For the claim's sake, it also returns them.
+pub fn Volume.read(self, slot: Int, add: fn([u8]) fails io.Error) -> Written {
+  claim never uses files except [files.read, add]
+  claim every volume: List<u8> {
+    if succeeds
+        and io.holds(@name(), volume)
+        and copy_in(volume, @catalog, @layout.order, slot) is some(bytes) {
+      result == bytes
+    }
+  }
+
+  var written: Written = proof_only([]), offset = 0
+  while offset < @bytes_in(slot) {
+    invariant 0 <= offset
+    invariant every volume: List<u8> {
+      if io.holds(@name(), volume)
+          and copy_in(volume, @catalog, @layout.order, slot) is some(bytes) {
+        written == bytes[..min(offset, bytes.size)]
+      }
+    }
+
+    put(@chunk(slot, offset), edit written, add)
+    offset += chunk_bytes
+  }
+
+  written
 }
 
 // Compares every duplicate with its asset's first copy.

@@ -32,7 +32,7 @@ fn check_reading(sizes: [Int], order: [u32], folders: Str) {
   expect volume.check_copies() succeeds
   for slot, asset in order {
     var bytes = List<u8>()
-    volume.read(slot, chunk => bytes.extend(chunk))
+    _ = volume.read(slot, chunk => bytes.extend(chunk))
     expect bytes == contents_of(asset, sizes[asset])
     expect volume.sector_of(slot) == starts[slot]
   }
