@@ -86,3 +86,26 @@ pub fn busy_sample(edit rng: random.Rng) -> Sample {
 
   sample
 }
+
+// A game of 20 to 80 assets with long names. Its levels read runs of them, and some at random.
+pub fn wide_game(edit rng: random.Rng) -> Game {
+  count = 20 + rng.below(61)
+  assets = List.filled_by(count, i => {
+    Asset { name: i.zero_pad(2) + "x".repeat(rng.below(200)), bytes: rng.below(9001) }
+  })
+
+  var traces = Traces()
+  for _ in 0..6 {
+    var reads = List<u32>()
+    for _ in 0..rng.below(10) {
+      first = rng.below(count)
+      length = if rng.below(4) == 0 { rng.below(50) } else { 1 }
+      for asset in first..min(first + length, count) { reads.push(u32(asset)) }
+    }
+
+    traces.add("level", reads)
+  }
+
+  disc = Disc { sectors: 60_000, seek: rng.below(300), travel: rng.below(4), transfer: 3 }
+  Game(Catalog(assets), traces, disc)
+}

@@ -1,9 +1,8 @@
 import random
 import ./catalog { parse_sizes }
 import ./disc { Disc, Sectors }
-import ./model {
-  Sample, asset_count, busy_sample, complete_order, model_sectors, model_time, model_worth,
-}
+import ./model { Sample, busy_sample, model_sectors, model_time, model_worth, wide_game }
+import ./replay { load_time }
 import ./traces { Traces, parse_trace }
 
 // Each level is a list of names with spaces between them.
@@ -70,31 +69,59 @@ test "a copy's entry in the directory has to fit too" {
   expect plan(game_of(sizes, [first, second], 8)).order.size == 6
 }
 
-// The directory of a game this small takes one sector.
 fn model_volume_sectors(game: Game, order: [u32]) -> Int {
-  1 + order.sum(asset => model_sectors(game, asset))
+  directory = 28 + game.catalog.assets.sum(asset => 12 + asset.name.size) + 4 * order.size
+  (directory + 2047) / 2048 + order.sum(asset => model_sectors(game, asset))
 }
 
-fn check_rules(sample: Sample, spare: Int) {
-  plain = complete_order([])
-  game = sample.game(u16(model_volume_sectors(sample.game(), plain) + spare))
+// Plans the game on a disc with this many sectors to spare, and returns how many duplicates it
+// made.
+fn check_rules(roomy: Game, spare: Int) -> Int {
+  plain = List.filled_by(roomy.catalog.assets.size, asset => u32(asset))
+  disc = Disc { ..roomy.disc, sectors: model_volume_sectors(roomy, plain) + spare }
+  game = Game(roomy.catalog, roomy.traces, disc)
   order = plan(game).order
 
   expect model_volume_sectors(game, order) <= game.disc.sectors
-  for asset in 0..asset_count { expect order.has(u32(asset)) }
+  for asset in plain { expect order.has(asset) }
   expect model_time(game, order) <= model_time(game, plain)
   for slot in 0..order.size {
     if model_worth(game, order, slot) is some(saving) { expect saving > 0 }
   }
+
+  order.size - plain.size
 }
 
 test "a plan keeps the rules, by the model" (sample: Sample, spare: u8) {
-  check_rules(sample, spare)
+  _ = check_rules(sample.game(), spare)
 }
 
 test "it keeps them when many duplicates compete" {
   for seed in 0..200 {
     var rng = random.new(seed)
-    check_rules(busy_sample(edit rng), rng.below(80))
+    _ = check_rules(busy_sample(edit rng).game(), rng.below(80))
+  }
+}
+
+test "it keeps them with dozens of assets, and a directory of several sectors" {
+  set_time_limit(120s)
+  var duplicates = 0
+  for seed in 0..30 {
+    var rng = random.new(seed)
+    duplicates += check_rules(wide_game(edit rng), rng.below(120))
+  }
+
+  expect duplicates > 300
+}
+
+test "no time overflows on the slowest drive that's accepted" {
+  for seed in 0..50 {
+    var rng = random.new(seed)
+    game = busy_sample(edit rng).game(100)
+    per_read = (1 << 60) / max(game.traces.reads.size, 1)
+    for (seek, travel) in [(per_read, 0), (0, per_read / 100), (per_read / 2, per_read / 200)] {
+      slow = Game(game.catalog, game.traces, Disc { sectors: 100, seek, travel, transfer: 0 })
+      expect load_time(slow, plan(slow)) <= load_time(slow, alphabetical(slow.catalog))
+    }
   }
 }

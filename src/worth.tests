@@ -3,7 +3,9 @@ import ./catalog { Asset, Catalog }
 import ./disc { Disc }
 import ./replay { load_time }
 import ./traces { Traces }
-import ./model { Pick, Sample, asset_count, busy_sample, complete_order, model_worth }
+import ./model {
+  Pick, Sample, asset_count, busy_sample, complete_order, model_time, model_worth, wide_game,
+}
 
 fn check_worth(game: Game, order: [u32]) {
   expected = List.filled_by(order.size, slot => model_worth(game, order, slot))
@@ -23,6 +25,23 @@ test "it agrees on crowded discs too" {
       game,
       complete_order(List.filled_by(rng.below(25), _ => u32(rng.below(asset_count)))),
     )
+  }
+}
+
+test "worths and load times agree with the model on dozens of assets" {
+  set_time_limit(120s)
+  for seed in 0..15 {
+    var rng = random.new(seed)
+    game = wide_game(edit rng)
+    var order = List.filled_by(game.catalog.assets.size, asset => u32(asset))
+    for _ in 0..6 {
+      reads = game.traces.reads[rng.below(game.traces.reads.size + 1)..].first_items(rng.below(20))
+      at = rng.below(order.size + 1)
+      order = order[..at] + reads + order[at..]
+    }
+
+    expect load_time(game, Layout(game.catalog, order)) == model_time(game, order)
+    check_worth(game, order)
   }
 }
 
