@@ -53,3 +53,10 @@ test "whatever is accepted is what encode would have written" (at: u8, byte: u8)
   decoded = decode(bytes) catch _ { return }
   expect encode(decoded.catalog, decoded.order) == bytes
 }
+
+test "a directory can't list a name twice" {
+  var bytes = encode(parse_sizes("1 a\n1 b"), [0, 1])
+  bytes[49] = 'a'
+  bytes.store_le32(58, crc.crc32(0, bytes[..58]))
+  expect decode(bytes) fails :bad_asset
+}

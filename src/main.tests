@@ -92,6 +92,8 @@ test "a mistake in the input names its file and line" with scenarios {
     expect run_command("plan sizes typo") == refusal("typo: line 2: there's no asset named fnot")
     expect run_command("plan cave town")
       == refusal("cave: line 1: expected a size in bytes (under 8 TiB), a space and a name")
+    write_file("twice", "1 font\n2 font\n")
+    expect run_command("plan twice cave") == refusal("twice: font is listed twice")
     expect run_command("plan sizes nowhere") == refusal("nowhere: no such file or folder")
     expect run_command("plan sizes").exit_code == 2
   })

@@ -65,3 +65,36 @@ test "a directory may end just before, at or just after a sector's end" {
   folders = "{"f".repeat(199)}/".repeat(9) + "{"g".repeat(each(197, 198, 199))}/"
   check_reading([3000], [0, 0], folders)
 }
+
+// The copies of asset 0 are at sectors 1, 4 and 7, and those of asset 1 at 3 and 6.
+fn write_duplicates() {
+  Fs.files["assets/0"] = contents_of(0, 3000)
+  Fs.files["assets/1"] = contents_of(1, 1)
+  folder = io.Folder.open_to_read("assets")
+  catalog = list_assets(folder)
+  io.save_with("game.vol", add => {
+    _ = write_volume(folder, catalog, Layout(catalog, [0, 1, 0, 1, 0]), add)
+  })
+}
+
+test "check finds a change at either end of any copy" {
+  write_duplicates()
+  (sector, first, second) = each((1, 1, 4), (4, 1, 4), (7, 1, 7), (3, 3, 6), (6, 3, 6))
+  (name, size) = if first == 1 { ("0", 3000) } else { ("1", 1) }
+  io.open_to_write("game.vol").write_at(sector * 2048 + each(0, size - 1), [0])
+  expect open("game.vol").check_copies() fails Fault(fault)
+    and fault == :copies_differ(name, first, second)
+}
+
+test "a volume that's cut short after it's opened fails to read" {
+  write_duplicates()
+  volume = open("game.vol")
+  io.open_to_write("game.vol").resize(8 * 2048)
+  expect volume.read(4, _ => {}) fails io.Error { reason: :changed, .. }
+}
+
+test "a volume with bytes after its last copy is refused" {
+  write_duplicates()
+  io.open_to_write("game.vol").resize(9 * 2048 + each(1, 2048))
+  expect open("game.vol") fails :wrong_size(_, 9)
+}

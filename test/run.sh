@@ -43,5 +43,11 @@ cmp game.vol last.vol
 # A link can't hide that the volume would replace an input, and no asset is silently left out.
 ln -s assets/cave/map link.vol
 refuses 'among the assets' build assets cave -o link.vol
+ln -s cave trace.vol
+refuses "can't be a trace" build assets cave -o trace.vol
+cp assets/cave/map map
+ln assets/cave/map hard.vol
+"$PROGRAM" build assets cave -o hard.vol > report
+cmp map assets/cave/map
 ln -s cave/map assets/alias
 refuses 'alias' build assets cave -o game.vol
