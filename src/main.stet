@@ -1,5 +1,6 @@
 // The commands. They read the files, and leave the logic to the other modules.
 import cli
+import file_details
 import io
 import system
 import ./builder
@@ -106,7 +107,9 @@ fn build(assets: cli.File, trace_files: [cli.File], how: Build, options: Options
 }
 
 fn is_input(path: Path, assets: Path, trace_files: [cli.File]) -> Bool {
-  io.is_within(path, assets) or trace_files.any(file => io.is_same_file(path, file.path()))
+  // A save follows a link even if it leads to nothing yet, and is_within doesn't.
+  io.is_within(file_details.resolve_link(path), assets)
+    or trace_files.any(file => io.is_same_file(path, file.path()))
 }
 
 fn replay(file: cli.File, trace_files: [cli.File], options: Options) {

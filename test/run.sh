@@ -43,6 +43,11 @@ cmp game.vol last.vol
 # A link can't hide that the volume would replace an input, and no asset is silently left out.
 ln -s assets/cave/map link.vol
 refuses 'among the assets' build assets cave -o link.vol
+ln -s assets/new dangling.vol
+refuses 'among the assets' build assets cave -o dangling.vol
+ln -s later.vol fair.vol
+"$PROGRAM" build assets cave -o fair.vol > report
+"$PROGRAM" check later.vol > out
 ln -s cave trace.vol
 refuses "can't be a trace" build assets cave -o trace.vol
 cp assets/cave/map map
