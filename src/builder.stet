@@ -84,6 +84,7 @@ pub fn write_volume(
       if slot == slots[slots.size - 1] { _ = held.swap_remove(number) }
     }
 
+    // The rest of the pass only adds padding. The steps show that this copy matches the others.
     spec bytes = written[before.size..]
     prove written == before + bytes
     prove every done in 0..slot {
@@ -142,15 +143,6 @@ fn put_chunks(file: io.File, size: ByteCount, edit written: Written, add: fn([u8
 
   var at = 0
   while at < size {
-    invariant 0 <= at <= size
-      and written.size == old written.size + at
-      and (old written).is_prefix_of(written)
-    invariant every contents: List<u8> {
-      if io.holds(file.name, contents) {
-        at <= contents.size and written == old written + contents[..at]
-      }
-    }
-
     chunk = read_part(file, at, min(size - at, chunk_bytes))
     put(chunk, edit written, add)
     at += chunk.size

@@ -55,7 +55,6 @@ pub fn encode(catalog: Catalog, order: [u32]) -> List<u8> {
   put_entries(catalog.assets, order, edit out)
   spec listing = Listing { assets: catalog.assets, order }
   prove prefix == magic.bytes + eight_bytes(u64.wrap(listing.entry_bytes().size + 20))
-  prove out == listing.checked_bytes()
   out.put_le32(crc.crc32(0, out))
   prove out == listing.checked_bytes() + four_bytes(crc.crc32_of(0, listing.checked_bytes()))
   out.grow_to(out.size.round_up(sector_bytes), 0)

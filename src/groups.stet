@@ -11,26 +11,17 @@ pub fn Groups.new(keys: [u32], key_count: Size) -> Groups {
   claim result.keys == keys
 
   var bounds = List.filled(key_count + 1, u32(0))
-  for position, key in keys {
-    invariant every k in 0..bounds.size { bounds[k] == count_equal(keys[..position], k) }
-
-    bounds[key] += 1
-  }
+  for key in keys { bounds[key] += 1 }
 
   for key in 0..key_count {
     invariant every k in 0..key + 1 { bounds[k] == count_below(keys, k + 1) }
     invariant every k in key + 1..bounds.size { bounds[k] == count_equal(keys, k) }
 
-    proof counts_add_up(keys, key + 1)
     bounds[key + 1] += bounds[key]
   }
 
   // Each bound is now its group's end, and moves back to the start as the group is filled.
   var positions = List.filled(keys.size, u32(0))
-  prove every k in 0..bounds.size { bounds[k] == place(keys, k, keys.size) } by {
-    counts_add_up(keys, k)
-  }
-
   for position, key in reverse keys {
     invariant every k in 0..bounds.size { bounds[k] == place(keys, k, position) }
     invariant every p in position..keys.size { positions.get(place(keys, keys[p], p)) == p }

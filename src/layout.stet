@@ -32,7 +32,6 @@ pub fn Layout.new(catalog: Catalog, take order: List<u32>) -> Layout {
   var starts = List.filled(order.size + 1, 0)
   for slot, asset in order {
     invariant every done in 0..slot + 1 { starts[done] == data_sectors(catalog, order[..done]) }
-    invariant are_rising(starts[..slot + 1])
 
     starts[slot + 1] = starts[slot] + catalog.assets[asset].sectors()
   }

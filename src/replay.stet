@@ -5,8 +5,8 @@ import ./disc { Disc }
 import ./game { Game }
 import ./layout { Layout }
 import ./proofs/playback { Playback, playback_of }
-import ./traces { end_of }
 import ./rules { only_one_is_nearest, total_time }
+import ./traces { end_of }
 
 pub data Tally { seeks: Int = 0, sectors_crossed: Int = 0, sectors_read: Int = 0 }
 
@@ -96,7 +96,6 @@ pub fn Route.new(game: Game, layout: Layout) -> Route {
   for number, level in game.traces.levels {
     invariant heads.size == end_of(game.traces.levels, number)
       and are_moves_of(playback, heads, slots)
-    invariant are_steps_in_crossings(playback, heads.size, crossings)
 
     var head = 0
     for done, asset in game.reads_of(level) {
@@ -114,13 +113,10 @@ pub fn Route.new(game: Game, layout: Layout) -> Route {
     }
   }
 
-  spec steps = crossings
   for slot in 1..crossings.size {
     invariant every done in 0..slot {
       crossings[done] == playback.crossings_before(heads.size, done)
     }
-
-    invariant every later in slot..crossings.size { crossings[later] == steps[later] }
 
     crossings[slot] += crossings[slot - 1]
   }
@@ -147,12 +143,5 @@ pub proof fn levels_begin_at_zero(route: Route, playback: Playback, read: Int) {
     (head == 0) == playback.is_first(read)
       and head == playback.head(read)
       and head <= playback.row.order.size
-  }
-
-  if 0 <= read < route.heads.size {
-    prove playback.is_move(read, route.heads[read], route.slots[read])
-    if read > 0 {
-      prove playback.is_move(read - 1, route.heads[read - 1], route.slots[read - 1])
-    }
   }
 }

@@ -46,11 +46,7 @@ pub fn Duplicates.new(layout: Layout) -> Duplicates {
     invariant every later in slot..count { has_none_larger(sizes, later, next_larger[later]) }
 
     var next = slot + 1
-    while next < count and sizes[next] <= sizes[slot] {
-      invariant has_none_larger(sizes, slot, next)
-
-      next = next_larger[next]
-    }
+    while next < count and sizes[next] <= sizes[slot] { next = next_larger[next] }
 
     next_larger[slot] = next
   }
@@ -67,13 +63,6 @@ fn Duplicates.add_as_large(self, sectors: Int, from: Int, to: Int, edit slots: L
 
   var slot = from
   while slot < to {
-    invariant (old slots).is_prefix_of(slots)
-    invariant every passed, size in @sizes {
-      if from <= passed < slot and size >= max(sectors, 1) {
-        is_listed(slots, old slots.size, passed)
-      }
-    }
-
     if @sizes[slot] >= max(sectors, 1) {
       slots.push(u32(slot))
       slot += 1

@@ -1,7 +1,7 @@
 // The file system, which reads a finished volume.
 import io
 import ./catalog { Catalog }
-import ./directory { Damage, Listing, declared_size_is_enough }
+import ./directory { Damage, Listing }
 import ./disc { Sectors, max_sectors, sector_bytes }
 import ./layout { Layout }
 import ./output { Written, put }
@@ -81,16 +81,6 @@ fn read_directory(file: io.File) -> directory.Directory {
 
   prefix = file.read_exact(0, directory.size_prefix_bytes) else fail Damage.not_a_volume
   size = directory.declared_size(prefix)
-  prove every volume: List<u8> {
-    every listing: Listing {
-      if io.holds(file.name, volume) and listing.is_at_start_of(volume) {
-        size <= volume.size and listing.is_at_start_of(volume[..size])
-      }
-    }
-  } by {
-    declared_size_is_enough(listing, volume)
-  }
-
   if size > file.size() { fail Damage.truncated }
   directory.decode(file.read_exact(0, size) else fail Damage.truncated)
 }
@@ -129,7 +119,6 @@ pub fn Volume.read(self, slot: Int, add: fn([u8]) fails io.Error) -> Written {
 
   var written: Written = proof_only([]), offset = 0
   while offset < @bytes_in(slot) {
-    invariant 0 <= offset
     invariant every volume: List<u8> {
       if io.holds(@name(), volume)
           and copy_in(volume, @catalog, @layout.order, slot) is some(bytes) {

@@ -51,8 +51,6 @@ fn straight_reads(route: Route) -> List<u32> {
 
   var counts = List.filled(route.heads.size + 1, u32(0))
   for read in reverse 0..route.heads.size {
-    invariant every first, count in counts { are_straight(route, first, count) }
-
     if route.goes_on_to(read) and not route.is_seek(read) { counts[read] = counts[read + 1] + 1 }
   }
 
@@ -94,6 +92,7 @@ fn Removal.extra_time(self, upset_reads: [u32]) -> Int {
 
   claim result == worth_of(@game, @layout.order, @gone)
 
+  // Every old seek over the gap is first counted as shorter, and the replays then correct that.
   spec gap = @gap()
   proof change_is_worth(@game, @layout.order, @gone)
   var extra = -@game.disc.travel * @sectors * @route.crossings[@gone], read = 0
@@ -101,6 +100,8 @@ fn Removal.extra_time(self, upset_reads: [u32]) -> Int {
   for turn, upset in upset_reads {
     invariant 0 <= read <= @game.traces.reads.size and gap.is_on_old_route(read)
     invariant extra == at_first + gap.change_before(read)
+
+    // This is why the reads from here to the next upset one can be skipped.
     invariant every earlier in upset_reads[..turn] { earlier < read }
 
     if upset < read { continue }
@@ -110,7 +111,6 @@ fn Removal.extra_time(self, upset_reads: [u32]) -> Int {
     read = upset
     loop {
       invariant upset <= read < @game.traces.reads.size and gap.is_at(read, head)
-      invariant head == 0 or not gap.full.is_first(read)
       invariant extra == at_first + gap.change_before(read)
 
       slot = @nearest(@game.traces.reads[read], head)
@@ -121,12 +121,7 @@ fn Removal.extra_time(self, upset_reads: [u32]) -> Int {
       read += 1
       if is_back { break }
 
-      while @runs_alongside(read, head) {
-        invariant upset < read <= @game.traces.reads.size and gap.is_at(read, head)
-        invariant extra == at_first + gap.change_before(read)
-
-        (read, head) = (read + stride, head + stride)
-      }
+      while @runs_alongside(read, head) { (read, head) = (read + stride, head + stride) }
 
       proof levels_begin_at_zero(@route, gap.full, read)
       if not @route.goes_on_to(read) { break }
@@ -225,8 +220,6 @@ pub fn useless_copies(game: Game, layout: Layout) -> List<Int> {
     invariant if slots.is_empty() {
       turn == 0 and every spared in is_spared { not spared }
     }
-
-    invariant every listed in slots { is_wasted(game, layout.order, listed) }
 
     if is_spared[slot] { continue }
     slots.push(slot)

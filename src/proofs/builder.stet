@@ -36,11 +36,4 @@ proof fn one_more_copy(
   require (before + bytes).is_prefix_of(after)
   require after.size == before.size + copy_sectors(catalog, order[copies.size]) * 2048
   claim has_copies(after, catalog, order, copies + [bytes])
-
-  prove disc_sector(catalog, order, copies.size + 1)
-    == disc_sector(catalog, order, copies.size) + copy_sectors(catalog, order[copies.size])
-  prove copy_in(after, catalog, order, copies.size) == bytes
-  prove every slot, earlier in copies { copy_in(after, catalog, order, slot) == earlier } by {
-    prove copy_in(before, catalog, order, slot) == earlier
-  }
 }

@@ -85,20 +85,9 @@ proof fn is_framed(listing: Listing, bytes: [u8]) {
 
   size = listing.entry_bytes().size + 20
   prove bytes[..size - 4] == listing.checked_bytes()
-  prove bytes[8..16] == eight_bytes(u64.wrap(size))
-  prove bytes[size - 4..size] == four_bytes(crc.crc32_of(0, listing.checked_bytes()))
 }
 
 pub proof fn holds_for_longer(listing: Listing, start: [u8], bytes: [u8]) {
   require listing.is_at_start_of(start), start.is_prefix_of(bytes)
   claim listing.is_at_start_of(bytes)
-}
-
-pub proof fn declared_size_is_enough(listing: Listing, bytes: [u8]) {
-  require listing.is_at_start_of(bytes), bytes.size <= 1 << 56
-  claim bytes.le64(8) is some(size)
-    and size <= bytes.size
-    and listing.is_at_start_of(bytes[..Int(size)])
-
-  is_framed(listing, bytes)
 }

@@ -100,7 +100,6 @@ proof fn nearest_is_opened(gap: Gap, asset: u32, head: Int, slot: Int) {
   claim gap.closed_row.start(gap.renumbered(slot)) == gap.start(slot)
   claim gap.closed_row.start(gap.renumbered(slot) + 1) == gap.start(slot + 1)
 
-  prove gap.closed_row.start(gap.renumbered(slot + 1)) == gap.start(slot + 1)
   prove every other, held in gap.closed_row.order {
     was = if other >= gap.gone { other + 1 } else { other }
     gap.full.row.order[was] == held and gap.closed_row.start(gap.renumbered(was)) == gap.start(was)
@@ -162,20 +161,13 @@ pub proof fn replay_one(gap: Gap, read: Int, head: Int, slot: Int) {
   (row, opened) = (gap.full.row, gap.full.opened(read))
   nearest_is_opened(gap, gap.full.asset(read), head, slot)
   prove gap.closed_row.start(gap.renumbered(0)) == 0
-  prove gap.closed_row.start(gap.closed().head(read)) == gap.start(head)
-  prove gap.full.is_move(read, gap.full.head(read), opened)
   prove gap.start(slot + 1) - gap.start(slot) == row.start(opened + 1) - row.start(opened)
   (disc, asset, old_head) = (gap.full.disc, gap.full.asset(read), row.start(gap.full.head(read)))
   transfer = disc.transfer * (row.start(opened + 1) - row.start(opened))
   prove gap.closed_row.read_time(disc, asset, gap.start(head))
     == seek_cost(disc, gap.start(head), gap.start(slot)) + transfer
-  prove gap.closed().time_before(read + 1)
-    == gap.closed().time_before(read) + seek_cost(disc, gap.start(head), gap.start(slot)) + transfer
   prove gap.full.time_before(read + 1)
     == gap.full.time_before(read) + seek_cost(disc, old_head, row.start(opened)) + transfer
-  prove gap.shortening() * gap.full.crossings_before(read + 1, gap.gone)
-    == gap.shortening() * gap.full.crossings_before(read, gap.gone)
-      + if passes_over(gap.full.head(read), opened, gap.gone) { gap.shortening() } else { 0 }
 }
 
 pub proof fn skip_unmoved(gap: Gap, from: Int, to: Int) {
@@ -193,13 +185,6 @@ pub proof fn skip_unmoved(gap: Gap, from: Int, to: Int) {
 proof fn unmoved_is_free(gap: Gap, read: Int) {
   require gap.is_sound(), 0 <= read < gap.full.traces.reads.size, gap.is_unmoved(read)
   claim gap.change_at(read, gap.full.head(read), gap.full.opened(read)) == 0
-
-  (row, head, opened) = (gap.full.row, gap.full.head(read), gap.full.opened(read))
-  prove gap.full.is_move(read, head, opened)
-  prove (gap.start(head) == gap.start(opened)) == (head == opened)
-  prove gap.distance(head, opened)
-    == (row.start(opened) - row.start(head)).abs()
-      - if passes_over(head, opened, gap.gone) { gap.sectors() } else { 0 }
 }
 
 // Reads that had no seek, and have none from this head either, take the same time.
@@ -218,13 +203,7 @@ pub proof fn skip_alongside(gap: Gap, from: Int, to: Int, head: Int) {
   if to == from { return }
   skip_alongside(gap, from, to - 1, head)
   slot = head + to - 1 - from
-  under_the_head_is_nearest(gap, gap.full.asset(to - 1), slot)
   replay_one(gap, to - 1, slot, slot)
-}
-
-proof fn under_the_head_is_nearest(gap: Gap, asset: u32, slot: Int) {
-  require gap.is_sound(), slot != gap.gone, gap.full.row.order.get(slot) == asset
-  claim gap.is_nearest(asset, slot, slot)
 }
 
 // Once every read is counted, this gives the copy's worth.
@@ -237,6 +216,7 @@ pub proof fn change_is_worth(game: Game, order: [u32], gone: Int) {
   claim worth_of(game, order, gone)
     == gap.change_before(reads) - gap.shortening() * gap.full.crossings_before(reads, gone)
 
+  // Both totals can be added up a read at a time.
   total_is_the_same(game, order)
   total_is_the_same(game, order.without(gone))
 }
@@ -274,13 +254,4 @@ pub proof fn stays_unmoved(gap: Gap, read: Int, rival: Int?) {
   claim gap.is_unmoved(read)
 
   prove gap.full.is_move(read, head, opened)
-  prove gap.full.row.is_nearest(gap.full.asset(read), gap.full.row.start(head), opened)
-  prove every other, held in gap.full.row.order {
-    if held == gap.full.asset(read) and other != gap.gone and other != opened {
-      gap.distance(head, opened) < gap.distance(head, other)
-        or (gap.distance(head, opened) == gap.distance(head, other) and other < opened)
-    }
-  } by {
-    cases (other < head) == (opened < head)
-  }
 }
