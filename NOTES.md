@@ -8,6 +8,9 @@
   the same volume with that one copy left out and the gap closed.
 - **Where is the head when a level starts?** The traces don't say which level came before, so it's
   at the first sector after the directory. The directory is taken to be in memory already.
+- **Has a build failed if the disk fails just after the new volume is in place?** It can't be
+  undone by then, so the build may exit with 1 and leave the whole new volume. That's the one case
+  in which rule 7 can't be kept.
 
 ## Rules that must always hold
 1. Every copy of an asset has the same bytes, and they're the bytes of my file.
@@ -34,6 +37,7 @@
 - Names must match exactly. Input files are UTF-8, and may have blank lines, CR LF or a byte-order
   mark. They have no comments.
 - A trace that names an unknown asset is refused, and so is a name that a sizes file lists twice.
+- The volume can't be put among the assets, even through a link.
 - Hidden files are assets too. A link or a device among the assets is refused, not skipped.
 - A drive so slow that the traces, or one seek, could take over 36 years is refused.
 - A volume has a checksum for its directory, but none for its assets. So `check` can't see damage to
