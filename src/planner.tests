@@ -48,6 +48,10 @@ test "a shared run is copied whole" {
   expect planned_names(game) == "a x y z b c x y z d"
 }
 
+test "an asset that's read twice in a row is copied, if there's room" {
+  expect planned_names(game_of("1 a\n1 b", ["a a b"], 1000)) == "a a b"
+}
+
 test "scarce space goes to small assets before a large one" {
   sizes = "1 a\n1 b\n1 c\n1 d\n1 e\n1 f\n1 g\n1 h\n4096 large\n1 x\n1 y"
   levels: List<Str> = ["a large x y b", "c large d", "e x f", "g y h"]
