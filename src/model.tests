@@ -109,3 +109,20 @@ pub fn wide_game(edit rng: random.Rng) -> Game {
   disc = Disc { sectors: 60_000, seek: rng.below(300), travel: rng.below(4), transfer: 3 }
   Game(Catalog(assets), traces, disc)
 }
+
+pub type Repeats = Int where 2 <= it <= 12
+
+// A level that reads each asset in turn, and the stretch between two of them several times over.
+pub data Loop { sizes: [Bytes; asset_count], one: Pick, other: Pick, times: Repeats }
+
+pub fn Loop.game(self) -> Game {
+  (first, last) = (min(@one, @other), max(@one, @other))
+  var level = List<Pick>()
+  for asset in 0..first { level.push(asset) }
+  for _ in 0..@times {
+    for asset in first..=last { level.push(asset) }
+  }
+
+  for asset in last + 1..asset_count { level.push(asset) }
+  Sample { sizes: @sizes, levels: [level], seek: 20, travel: 0 }.game()
+}

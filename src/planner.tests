@@ -1,8 +1,8 @@
 import random
 import ./catalog { parse_sizes }
 import ./disc { Disc, Sectors }
-import ./model { Sample, busy_sample, model_sectors, model_time, model_worth, wide_game }
-import ./replay { load_time }
+import ./model { Loop, Sample, busy_sample, model_sectors, model_time, model_worth, wide_game }
+import ./replay { load_level, load_time }
 import ./traces { Traces, parse_trace }
 
 // Each level is a list of names with spaces between them.
@@ -50,6 +50,11 @@ test "a shared run is copied whole" {
 
 test "an asset that's read twice in a row is copied, if there's room" {
   expect planned_names(game_of("1 a\n1 b", ["a a b"], 1000)) == "a a b"
+}
+
+test "with room to spare, a level that repeats any stretch needs no seek" (level: Loop) {
+  game = level.game()
+  expect load_level(plan(game), game.traces.reads).seeks == 0
 }
 
 test "scarce space goes to small assets before a large one" {
