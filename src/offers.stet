@@ -118,26 +118,34 @@ fn Survey.rejoins(self, read: Int, at: Size) -> Bool {
 // Adds what each of the runs would save a level that enters it with this read.
 fn Survey.add_savings(self, read: Size, edit offers: [Offer]) {
   reads = @game.traces.reads[..]
-  var matched = 0, saved = 0
+  var matched = 0, saved = 0, hops = 0
   for edit offer in offers {
     while matched < offer.length
         and (matched == 0 or @route.goes_on_to(read + matched))
         and reads[read + matched] == reads[offer.first + matched] {
       saved += @seek_time(read + matched)
+      hops += Int(@would_hop(read + matched, offer.at))
       matched += 1
     }
 
-    offer.saving += saved
+    // best_at charges for every hop, but a level that's in the run has no need to hop over it.
+    hop_time = @game.disc.seek_time(offer.sectors)
+    offer.saving += saved + hops * hop_time
 
     // The next read would then start from the run.
     next = read + matched
     if not @route.goes_on_to(next) { continue }
-    offer.saving += @seek_time(next)
+    offer.saving += if @would_hop(next, offer.at) { hop_time } else { @seek_time(next) }
     if matched < offer.length or not @rejoins(next, offer.at) {
       slot = @layout.nearest(reads[next], @layout.starts[offer.at])
       offer.saving -= @game.disc.seek + @game.disc.travel * @layout.distance(offer.at, slot)
     }
   }
+}
+
+// Whether this read goes straight on into the slot `at`, so that a run there would be in its way.
+fn Survey.would_hop(self, read: Int, at: Size) -> Bool {
+  @route.heads[read] == at and not @route.is_seek(read)
 }
 
 fn Survey.seek_time(self, read: Int) -> Int {
