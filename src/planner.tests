@@ -69,6 +69,14 @@ test "scarce space goes to the copy that's read the most" {
   expect planned_names(game_of(sizes, levels, 10)) == "a x y b c d e y f"
 }
 
+test "scarce space doesn't go to an asset just because one level keeps repeating it" {
+  // A copy of r would save one seek, and a copy of x would save two in each of two levels.
+  sizes = "1 a\n1 b\n1 c\n1 d\n4096 r\n4096 x"
+  repeats = "r ".repeat(20)
+  levels: List<Str> = ["a x b", "a x b", "a x b", "c x d", "c x d", repeats]
+  expect planned_names(game_of(sizes, levels, 11)) == "a x b c x d r"
+}
+
 test "a copy's entry in the directory has to fit too" {
   // With five copies, these names fill the directory's first sector exactly.
   x = "x".repeat(1936)
