@@ -71,15 +71,18 @@ fn Survey.best_at(self, at: Size, departures: [u32]) -> Offer? {
 
   var best: Offer? = none, best_profit = 0
   for alike in seeks.chunks_by(read => @game.traces.reads[read]) {
-    var offers = @runs_from(at, alike[0])
-    for read in alike { @add_savings(read, edit offers) }
+    var estimates = @runs_from(at, alike[0]).map(offer => Estimate { offer })
+    for read in alike { @add_savings(read, edit estimates) }
 
-    for offer in offers {
+    for estimate in estimates {
+      offer = estimate.offer
+
       // Those who read straight on from here would have to hop over the run, and seeks that pass
       // here would be longer.
       hops = departures.size - seeks.size
       detour = @game.disc.travel * offer.sectors
-      saving = offer.saving - hops * (@game.disc.seek + detour) - @route.crossings[at] * detour
+      cost = hops * (@game.disc.seek + detour) + @route.crossings[at] * detour
+      saving = estimate.saving() - cost
       if saving / offer.sectors < @price { continue }
 
       profit = saving - @price * offer.sectors
@@ -116,10 +119,11 @@ fn Survey.rejoins(self, read: Int, at: Size) -> Bool {
 }
 
 // Adds what each of the runs would save a level that enters it with this read.
-fn Survey.add_savings(self, read: Size, edit offers: [Offer]) {
+fn Survey.add_savings(self, read: Size, edit estimates: [Estimate]) {
   reads = @game.traces.reads[..]
   var matched = 0, saved = 0, hops = 0
-  for edit offer in offers {
+  for edit estimate in estimates {
+    offer = estimate.offer
     while matched < offer.length
         and (matched == 0 or @route.goes_on_to(read + matched))
         and reads[read + matched] == reads[offer.first + matched] {
@@ -130,16 +134,20 @@ fn Survey.add_savings(self, read: Size, edit offers: [Offer]) {
 
     // best_at charges for every hop, but a level that's in the run has no need to hop over it.
     hop_time = @game.disc.seek_time(offer.sectors)
-    offer.saving += saved + hops * hop_time
+    var saving = saved + hops * hop_time
 
     // The next read would then start from the run.
     next = read + matched
-    if not @route.goes_on_to(next) { continue }
-    offer.saving += if @would_hop(next, offer.at) { hop_time } else { @seek_time(next) }
-    if matched < offer.length or not @rejoins(next, offer.at) {
-      slot = @layout.nearest(reads[next], @layout.starts[offer.at])
-      offer.saving -= @game.disc.seek + @game.disc.travel * @layout.distance(offer.at, slot)
+    goes_on = @route.goes_on_to(next)
+    if goes_on {
+      saving += if @would_hop(next, offer.at) { hop_time } else { @seek_time(next) }
+      if matched < offer.length or not @rejoins(next, offer.at) {
+        slot = @layout.nearest(reads[next], @layout.starts[offer.at])
+        saving -= @game.disc.seek + @game.disc.travel * @layout.distance(offer.at, slot)
+      }
     }
+
+    estimate.add(read, next + Int(goes_on), saving)
   }
 }
 
@@ -151,3 +159,21 @@ fn Survey.would_hop(self, read: Int, at: Size) -> Bool {
 fn Survey.seek_time(self, read: Int) -> Int {
   @game.disc.seek_time(@layout.distance(@route.heads[read], @route.slots[read]))
 }
+
+// What an offer saves the reads before `end`. The latest stretch of them is kept apart.
+type Estimate { offer: Offer, earlier: Int = 0, latest: Int = 0, end: Int = 0 }
+
+// Adds what the reads from..to would save. A level that repeats itself is weighed from each repeat,
+// but can only enter the run once, so of stretches that overlap, just the best counts.
+fn Estimate.add(edit self, from: Int, to: Int, saving: Int) {
+  if from < @end {
+    @latest = max(@latest, saving)
+  } else {
+    @earlier += @latest
+    @latest = saving
+  }
+
+  @end = to
+}
+
+fn Estimate.saving(self) -> Int { @earlier + @latest }
