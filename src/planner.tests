@@ -86,6 +86,10 @@ test "a copy's entry in the directory has to fit too" {
   expect plan(game_of(sizes, [first, second], 8)).order.size == 6
 }
 
+test "a run that's too long for the disc doesn't hide a shorter one that fits" {
+  expect planned_names(game_of("1 a", ["a a a"], 3)) == "a a"
+}
+
 fn model_volume_sectors(game: Game, order: [u32]) -> Int {
   directory = 28 + game.catalog.assets.sum(asset => 12 + asset.name.size) + 4 * order.size
   (directory + 2047) / 2048 + order.sum(asset => model_sectors(game, asset))
