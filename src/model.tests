@@ -115,14 +115,16 @@ pub type Repeats = Int where 2 <= it <= 12
 // A level that reads each asset in turn, and the stretch between two of them several times over.
 pub data Loop { sizes: [Bytes; asset_count], one: Pick, other: Pick, times: Repeats }
 
-pub fn Loop.game(self) -> Game {
-  (first, last) = (min(@one, @other), max(@one, @other))
-  var level = List<Pick>()
-  for asset in 0..first { level.push(asset) }
-  for _ in 0..@times {
-    for asset in first..=last { level.push(asset) }
-  }
+pub fn Loop.stretch(self) -> List<Pick> {
+  first = min(@one, @other)
+  List.filled_by(max(@one, @other) - first + 1, i => Pick(first + i))
+}
 
-  for asset in last + 1..asset_count { level.push(asset) }
+pub fn Loop.game(self) -> Game {
+  stretch = @stretch()
+  var level = List<Pick>()
+  for asset in 0..stretch[0] { level.push(asset) }
+  for _ in 0..@times { level.extend(stretch) }
+  for asset in level[level.size - 1] + 1..asset_count { level.push(asset) }
   Sample { sizes: @sizes, levels: [level], seek: 20, travel: 0 }.game()
 }

@@ -95,12 +95,26 @@ fn model_volume_sectors(game: Game, order: [u32]) -> Int {
   (directory + 2047) / 2048 + order.sum(asset => model_sectors(game, asset))
 }
 
-// Plans the game on a disc with this many sectors to spare, and returns how many duplicates it
-// made.
+fn plain_order(game: Game) -> List<u32> {
+  List.filled_by(game.catalog.assets.size, asset => u32(asset))
+}
+
+// The same game, on a disc with this many sectors to spare.
+fn with_spare(roomy: Game, spare: Int) -> Game {
+  disc = Disc { ..roomy.disc, sectors: model_volume_sectors(roomy, plain_order(roomy)) + spare }
+  Game(roomy.catalog, roomy.traces, disc)
+}
+
+test "a repeated stretch is copied as many times as there's room for" (level: Loop, spare: u8) {
+  game = with_spare(level.game(), spare)
+  copies = spare / level.stretch().sum(asset => model_sectors(game, asset))
+  expect load_level(plan(game), game.traces.reads).seeks == max(level.times - 1 - copies, 0)
+}
+
+// Plans the game with this many sectors to spare, and returns how many duplicates it made.
 fn check_rules(roomy: Game, spare: Int) -> Int {
-  plain = List.filled_by(roomy.catalog.assets.size, asset => u32(asset))
-  disc = Disc { ..roomy.disc, sectors: model_volume_sectors(roomy, plain) + spare }
-  game = Game(roomy.catalog, roomy.traces, disc)
+  game = with_spare(roomy, spare)
+  plain = plain_order(game)
   order = plan(game).order
 
   expect model_volume_sectors(game, order) <= game.disc.sectors
