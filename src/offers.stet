@@ -33,8 +33,7 @@ pub fn best_offers(game: Game, layout: Layout, price: Int) -> List<Offer> {
   var chosen = List<Offer>(), is_served = List.filled(route.heads.size + 1, false)
   var sectors = layout.sectors(), copies = layout.order.size
   for offer in ranked {
-    directory_sectors = directory.size_in_sectors(game.catalog, copies + offer.length)
-    if directory_sectors + sectors + offer.sectors > game.disc.sectors { continue }
+    if not has_room(game, copies + offer.length, sectors + offer.sectors) { continue }
 
     // The read after the run counts too, since the estimate includes its seek.
     edit served = is_served[offer.first..offer.first + offer.length + 1]
@@ -46,6 +45,11 @@ pub fn best_offers(game: Game, layout: Layout, price: Int) -> List<Offer> {
   }
 
   chosen
+}
+
+// Whether this many copies, which take these sectors, fit on the disc with their directory.
+fn has_room(game: Game, copies: Size, sectors: Int) -> Bool {
+  directory.size_in_sectors(game.catalog, copies) + sectors <= game.disc.sectors
 }
 
 // Returns the layout's order, with the offers' copies in it.
@@ -93,19 +97,19 @@ fn Survey.best_at(self, at: Size, departures: [u32]) -> Offer? {
   best
 }
 
-// Returns the runs that start with this read, shortest first. A run ends where the level would seek
-// anyway, or could read straight on into the slot `at`.
+// Returns the runs that start with this read and would fit, shortest first. A run ends where the
+// level would seek anyway, or could read straight on into the slot `at`.
 fn Survey.runs_from(self, at: Size, first: Size) -> List<Offer> {
-  spare = @game.disc.sectors - @layout.sectors()
   var offers = List<Offer>(), next = first, sectors = 0
   while offers.size < lengths_to_try {
     sectors += @layout.sectors_in(@route.slots[next])
-    if sectors > spare { break }
-
     next += 1
+    length = next - first
+    if not has_room(@game, @layout.order.size + length, @layout.sectors() + sectors) { break }
+
     is_last = not @route.goes_on_to(next)
     if is_last or @route.is_seek(next) or @rejoins(next, at) {
-      offers.push(Offer { at, first, length: next - first, sectors, saving: 0 })
+      offers.push(Offer { at, first, length, sectors, saving: 0 })
     }
 
     if is_last { break }
