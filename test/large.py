@@ -6,27 +6,42 @@ import random
 import subprocess
 
 
+def add_asset(rng, sizes, typical):
+    name = f"{rng.getrandbits(32):08x}-{len(sizes)}"
+    sizes[name] = int(typical * rng.lognormvariate(0, 1.2))
+    return name
+
+
 def make_game(rng, level_count, bundle_count, bundles_per_level):
     """Each level has 150 assets of its own, and reads shared bundles, some far more than others."""
     sizes = {}
-
-    def asset(typical):
-        name = f"{rng.getrandbits(32):08x}-{len(sizes)}"
-        sizes[name] = int(typical * rng.lognormvariate(0, 1.2))
-        return name
-
-    bundles = [[asset(8000) for _ in range(rng.choice([1, 1, 2, 3, 5]))] for _ in range(bundle_count)]
+    bundles = [
+        [add_asset(rng, sizes, 8000) for _ in range(rng.choice([1, 1, 2, 3, 5]))]
+        for _ in range(bundle_count)
+    ]
     popularity = [(rank + 1) ** -0.8 for rank in range(bundle_count)]
     levels = []
     for _ in range(level_count):
-        parts = [[asset(36000)] for _ in range(150)]
+        parts = [[add_asset(rng, sizes, 36000)] for _ in range(150)]
         parts += rng.choices(bundles, popularity, k=bundles_per_level)
         rng.shuffle(parts)
         levels.append([name for part in parts for name in part])
     return sizes, levels
 
 
-def plan(sizes, levels, disc_mb):
+def make_tangled_game(rng, own_count):
+    """Each of 40 levels reads 800 of the same 2,000 assets, in any order, and a few of its own."""
+    sizes = {}
+    shared = [add_asset(rng, sizes, 8000) for _ in range(2000)]
+    levels = []
+    for _ in range(40):
+        level = [add_asset(rng, sizes, 16000) for _ in range(own_count)] + rng.sample(shared, 800)
+        rng.shuffle(level)
+        levels.append(level)
+    return sizes, levels
+
+
+def plan(sizes, levels, disc_mb, seconds):
     """Returns the first copy's sector, and the names in their order on the disc."""
     with open("sizes", "w") as file:
         file.writelines(f"{size} {name}\n" for name, size in sizes.items())
@@ -36,7 +51,7 @@ def plan(sizes, levels, disc_mb):
             file.write("\n".join(level))
 
     command = [os.environ["PROGRAM"], "plan", "sizes", *traces, "--list", f"--disc={disc_mb}M"]
-    listing = subprocess.run(command, check=True, stdout=subprocess.PIPE, text=True, timeout=120)
+    listing = subprocess.run(command, check=True, stdout=subprocess.PIPE, text=True, timeout=seconds)
     rows = [line.split() for line in listing.stdout.splitlines()[1:]]
     return int(rows[0][0]), [row[3] for row in rows]
 
@@ -60,9 +75,9 @@ def seek_time(sectors, levels, order):
     return time
 
 
-def check(sizes, levels, disc_mb, percent_left, removals):
+def check(sizes, levels, disc_mb, percent_left, removals, seconds=120):
     sectors = {name: max(-(-size // 2048), 1) for name, size in sizes.items()}
-    first_sector, order = plan(sizes, levels, disc_mb)
+    first_sector, order = plan(sizes, levels, disc_mb, seconds)
     assert set(order) == set(sizes)
     assert first_sector + sum(sectors[name] for name in order) <= disc_mb * 512
 
@@ -93,3 +108,6 @@ check(*make_game(random.Random(1), 150, 8000, 700), disc_mb=3072, percent_left=1
 run = [f"shared-{number}" for number in range(20_000)]
 levels = [[f"intro-{number}", *run, f"outro-{number}"] for number in range(10)]
 check({name: 1 for level in levels for name in level}, levels, 700, percent_left=1, removals=5)
+
+# This one has tens of thousands of useless copies to drop. It takes about two seconds.
+check(*make_tangled_game(random.Random(1), 20), 700, percent_left=35, removals=5, seconds=40)
