@@ -41,7 +41,7 @@ def make_tangled_game(rng, own_count):
     return sizes, levels
 
 
-def plan(sizes, levels, disc_mb, seconds):
+def plan(sizes, levels, disc_mb, travel, seconds):
     """Returns the first copy's sector, and the names in their order on the disc."""
     with open("sizes", "w") as file:
         file.writelines(f"{size} {name}\n" for name, size in sizes.items())
@@ -50,14 +50,15 @@ def plan(sizes, levels, disc_mb, seconds):
         with open(trace, "w") as file:
             file.write("\n".join(level))
 
-    command = [os.environ["PROGRAM"], "plan", "sizes", *traces, "--list", f"--disc={disc_mb}M"]
+    options = ["--list", f"--disc={disc_mb}M", f"--travel={travel}"]
+    command = [os.environ["PROGRAM"], "plan", "sizes", *traces, *options]
     listing = subprocess.run(command, check=True, stdout=subprocess.PIPE, text=True, timeout=seconds)
     rows = [line.split() for line in listing.stdout.splitlines()[1:]]
     return int(rows[0][0]), [row[3] for row in rows]
 
 
-def seek_time(sectors, levels, order):
-    """In nanoseconds, on the default drive. The time to read the bytes is the same in any layout."""
+def seek_time(sectors, levels, order, travel):
+    """In nanoseconds, with a seek of 100 ms. The time to read the bytes is the same in any layout."""
     starts, end = {}, 0
     for name in order:
         starts.setdefault(name, []).append(end)
@@ -70,26 +71,26 @@ def seek_time(sectors, levels, order):
             at = bisect.bisect_left(starts[name], head)
             start = min(starts[name][max(at - 1, 0) : at + 1], key=lambda s: (abs(s - head), -s))
             if start != head:
-                time += 100_000_000 + 500 * abs(start - head)
+                time += 100_000_000 + travel * abs(start - head)
             head = start + sectors[name]
     return time
 
 
-def check(sizes, levels, disc_mb, percent_left, removals, seconds=120):
+def check(sizes, levels, disc_mb, percent_left, removals, travel=500, seconds=120):
     sectors = {name: max(-(-size // 2048), 1) for name, size in sizes.items()}
-    first_sector, order = plan(sizes, levels, disc_mb, seconds)
+    first_sector, order = plan(sizes, levels, disc_mb, travel, seconds)
     assert set(order) == set(sizes)
     assert first_sector + sum(sectors[name] for name in order) <= disc_mb * 512
 
-    time = seek_time(sectors, levels, order)
-    alphabetical = seek_time(sectors, levels, sorted(sizes))
+    time = seek_time(sectors, levels, order, travel)
+    alphabetical = seek_time(sectors, levels, sorted(sizes), travel)
     assert time * 100 <= alphabetical * percent_left, (time, alphabetical)
 
     tried = 0
     for slot in random.Random(2).sample(range(len(order)), len(order)):
         without = order[:slot] + order[slot + 1 :]
         if order[slot] in without:
-            assert seek_time(sectors, levels, without) > time, f"slot {slot} is wasted"
+            assert seek_time(sectors, levels, without, travel) > time, f"slot {slot} is wasted"
             tried += 1
             if tried == removals:
                 return
@@ -109,5 +110,8 @@ run = [f"shared-{number}" for number in range(20_000)]
 levels = [[f"intro-{number}", *run, f"outro-{number}"] for number in range(10)]
 check({name: 1 for level in levels for name in level}, levels, 700, percent_left=1, removals=5)
 
-# This one has tens of thousands of useless copies to drop. It takes about two seconds.
-check(*make_tangled_game(random.Random(1), 20), 700, percent_left=35, removals=5, seconds=40)
+# These have tens of thousands of useless copies to drop. Each takes a second or two.
+for seed, own_count, percent_left in [(1, 20, 35), (2, 30, 30), (2, 50, 25)]:
+    tangled_game = make_tangled_game(random.Random(seed), own_count)
+    for travel in [500, 0]:
+        check(*tangled_game, 700, percent_left, removals=5, travel=travel, seconds=40)
