@@ -2,6 +2,7 @@
 import ./chains { chained_order }
 import ./directory { volume_sectors }
 import ./game { Game }
+import ./idle { idle_copies }
 import ./layout { Layout, alphabetical }
 import ./offers { Offer, best_offers, order_with }
 import ./replay { load_time }
@@ -90,7 +91,7 @@ pub fn plan(game: Game) -> Layout {
   }
 
   // Dropping one copy can make another useless.
-  while drop_useless_copies(game, edit best) {}
+  while drop_useless_copies(game, edit best) { drop_idle_copies(game, edit best) }
 
   best.layout
 }
@@ -141,4 +142,15 @@ fn drop_useless_copies(game: Game, edit best: Timed) -> Bool {
   }
 
   false
+}
+
+// Where levels share most of their assets, only a few useless copies can go in each batch. This
+// clears most of the rest at once.
+fn drop_idle_copies(game: Game, edit best: Timed) {
+  proved require is_sound(game, best)
+  claim is_sound(game, best) and best.time <= old best.time
+
+  idle = idle_copies(game, best.layout)
+  trial = timed(game, Layout(game.catalog, order_without(best.layout, idle)))
+  if trial.time <= best.time { best = trial }
 }

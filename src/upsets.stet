@@ -184,7 +184,7 @@ pub fn Upsets.reads_for(self, slot: Int) -> List<u32> {
 }
 
 // Returns the nearest copy on the other side of the head. A copy under the head has no rival.
-fn rival_of(layout: Layout, asset: u32, head: Int, opened: Int) -> Int? {
+pub fn rival_of(layout: Layout, asset: u32, head: Int, opened: Int) -> Int? {
   claim is_rival(layout.order, asset, head, opened, result)
 
   if opened == head { return none }
