@@ -86,6 +86,20 @@ test "check finds a change at either end of any copy" {
     and fault == :copies_differ(name, first, second)
 }
 
+test "check finds a change in any one of many copies" {
+  Fs.files["assets/0"] = contents_of(0, 100)
+  folder = io.Folder.open_to_read("assets")
+  catalog = list_assets(folder)
+  io.save_with("game.vol", add => {
+    _ = write_volume(folder, catalog, Layout(catalog, List.filled(20, u32(0))), add)
+  })
+
+  sector = each(1..21)
+  io.open_to_write("game.vol").write_at(sector * 2048 + 50, [0])
+  expect open("game.vol").check_copies() fails Fault(fault)
+    and fault == :copies_differ("0", 1, max(sector, 2))
+}
+
 test "a volume that's cut short after it's opened fails to read" {
   write_duplicates()
   volume = open("game.vol")
