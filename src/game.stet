@@ -21,6 +21,12 @@ TooSlow is Shown {
 }
 
 pub fn Game.new(take catalog: Catalog, take traces: Traces, disc: Disc) -> Game {
+  claim if succeeds {
+    identical(result.catalog, old catalog)
+      and identical(result.traces, old traces)
+      and result.disc == disc
+  }
+
   longest_seek = i128(disc.seek) + i128(disc.travel) * i128(disc.sectors)
 
   // The planner times a seek across the disc even if the traces have no reads.
