@@ -11,6 +11,14 @@
 - **Has a build failed if the disk fails just after the new volume is in place?** It can't be
   undone by then, so the build may exit with 1 and leave the whole new volume. That's the one case
   in which rule 7 can't be kept.
+- **Should `--disc 4.7GB` mean what's printed on a DVD?** GB is taken as G, a power of 1,024, so the
+  volume may be 7% too large for one. A CD's "700MB" really is in powers of 1,024. We could refuse
+  MB and GB as unclear.
+- **Should a duplicate stay if no level opens it?** It does if closing its gap would make some read
+  open a worse copy, since it then lowers the total. Where levels share most of their assets, that
+  can be over half of the duplicates. Dropping them would give a smaller volume and slower loads.
+- **How long may planning take?** There's no limit, and README.md lists three kinds of game that are
+  slow. A limit would have to give up some of the savings.
 
 ## Rules that must always hold
 1. Every copy of an asset has the same bytes, and they're the bytes of my file.
@@ -30,12 +38,16 @@
 - An empty asset takes one sector. A disc's size is rounded down to whole sectors.
 - A copy's distance is measured to its first sector, and a tie goes to the copy ahead of the head.
 - No copy is the original, so any of an asset's copies may be dropped while another remains.
-- A copy that no level opens stays if closing its gap would make some read open a worse copy.
+- The planner stops adding copies once a round saves no more than 0.01% of the total load time, or
+  when the copies that it tries would draw other reads off their routes. So it may leave space
+  unused though one more copy would help, and `--speed` can change the layout.
+- A build that's killed may leave a hidden `.saving~` file beside the volume, until the next build.
 - `build` prints its report just before it replaces the volume, so only the exit code says that it
   succeeded. If the report can't be printed, the build fails.
 - The same inputs always give the same volume.
 - Names must match exactly. Input files are UTF-8, and may have blank lines, CR LF or a byte-order
   mark. They have no comments.
+- In a file's name, a byte that isn't UTF-8 becomes a private-use character in the asset's name.
 - A trace that names an unknown asset is refused, and so is a name that a sizes file lists twice.
 - The volume can't be put among the assets, even through a link.
 - Hidden files are assets too. A link or a device among the assets is refused, not skipped.
