@@ -1,24 +1,9 @@
 # Notes
 
 ## Open questions
-- **Is there a size above which an asset isn't "small"?** SPEC.md gives none, so there's no cut-off.
-  Spare space goes first to the copies that save the most time per sector, which are the popular
-  small ones. A large asset is copied only with room that they leave.
-- **What does "lowers the total" compare?** We take the strict reading: the finished volume, against
-  the same volume with that one copy left out and the gap closed.
-- **Where is the head when a level starts?** The traces don't say which level came before, so it's
-  at the first sector after the directory. The directory is taken to be in memory already.
-- **Has a build failed if the disk fails just after the new volume is in place?** It can't be
-  undone by then, so the build may exit with 1 and leave the whole new volume. That's the one case
-  in which rule 7 can't be kept.
 - **Should `--disc 4.7GB` mean what's printed on a DVD?** GB is taken as G, a power of 1,024, so the
   volume may be 7% too large for one. A CD's "700MB" really is in powers of 1,024. We could refuse
   MB and GB as unclear.
-- **Should a duplicate stay if no level opens it?** It does if closing its gap would make some read
-  open a worse copy, since it then lowers the total. Where levels share most of their assets, that
-  can be over half of the duplicates. Dropping them would give a smaller volume and slower loads.
-- **How long may planning take?** There's no limit, and README.md lists three kinds of game that are
-  slow. A limit would have to give up some of the savings.
 
 ## Rules that must always hold
 1. Every copy of an asset has the same bytes, and they're the bytes of my file.
@@ -28,15 +13,22 @@
 5. My traces never take longer in total than they would with alphabetical placement.
 6. The file system opens the copy that's nearest the head.
 7. A build that fails leaves my last volume as it was, and no build overwrites one of its inputs.
+   The one exception is a disk that fails just after the new volume is in place. The build may then
+   exit with 1 and leave the whole new volume.
 
 ## Other rules that a user would notice
 - Only the total is promised. One level may get slower so that others get faster.
 - Each trace counts once. To give a level more weight, name its trace more than once.
+- A level starts with the head just after the directory, which is taken to be in memory already.
 - Nothing is cached, so an asset that a level reads twice is read from the disc twice.
 - Alphabetical means by the names' bytes, so `Z` comes before `a`. That layout has no duplicates.
 - If the chains would be slower than alphabetical order, duplicates are added to that order.
 - An empty asset takes one sector. A disc's size is rounded down to whole sectors.
 - A copy's distance is measured to its first sector, and a tie goes to the copy ahead of the head.
+- No size is too large to be duplicated. Spare space goes first to the copies that save the most
+  time per sector, which are the popular small ones.
+- A duplicate "lowers the total" if the same volume would be slower with that one copy left out and
+  the gap closed. So one that no level opens stays if closing its gap would lengthen the total.
 - No copy is the original, so any of an asset's copies may be dropped while another remains.
 - The planner stops adding copies once a round saves no more than 0.01% of the total load time, or
   when the copies that it tries would draw other reads off their routes. So it may leave space
@@ -44,7 +36,7 @@
 - A build that's killed may leave a hidden `.saving~` file beside the volume, until the next build.
 - `build` prints its report just before it replaces the volume, so only the exit code says that it
   succeeded. If the report can't be printed, the build fails.
-- The same inputs always give the same volume.
+- The same inputs always give the same volume, so planning has no time limit.
 - Names must match exactly. Input files are UTF-8, and may have blank lines, CR LF or a byte-order
   mark. They have no comments.
 - In a file's name, a byte that isn't UTF-8 becomes a private-use character in the asset's name.
