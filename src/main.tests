@@ -62,6 +62,62 @@ test "a disc that's a byte too small is refused" with scenarios {
   })
 }
 
+// Assets a, b and so on take a sector each. Each level is a list of names with spaces between them.
+fn with_letters(names: Str, levels: [Str], scene: fn()) {
+  scenarios.run(main, autostart: false, () => {
+    write_file("sizes", names.words().map(name => "2048 {name}\n").join(""))
+    for number, level in levels { write_file("t{number + 1}", level.replace(" ", "\n")) }
+    scene()
+  })
+}
+
+test "a DVD's size can be given as it's printed" with scenarios {
+  with_letters("a b", ["a b", "a b"], () => {
+    expected = """
+      2 assets and 0 duplicates take 3 of the disc's 2294921 sectors.
+
+      level  alphabetical  seeks  planned  seeks  saved
+      t1          0.003 s      0  0.003 s      0   0.0%
+      t2          0.003 s      0  0.003 s      0   0.0%
+      total       0.007 s      0  0.007 s      0   0.0%
+
+      """
+    expect run_command("plan sizes t1 t2 --disc 4.7GB") == CommandResult { stdout: expected }
+  })
+}
+
+test "four sectors fit in 8KiB, but not in 8KB" with scenarios {
+  with_letters("a b c", ["a b c"], () => {
+    expected = """
+      3 assets and 0 duplicates take 4 of the disc's 4 sectors.
+
+      level  alphabetical  seeks  planned  seeks  saved
+      t1          0.005 s      0  0.005 s      0   0.0%
+      total       0.005 s      0  0.005 s      0   0.0%
+
+      """
+    expect run_command("plan sizes t1 --disc 8KiB") == CommandResult { stdout: expected }
+    expect run_command("plan sizes t1 --disc 8KB")
+      == refusal("the assets and their directory need 4 sectors, and the disc has 3")
+  })
+}
+
+test "a speed in kb is in thousands of bytes" with scenarios {
+  with_letters("a b", ["a b"], () => {
+    write_file("sizes", "2048000 a\n4096000 b\n")
+    expected = """
+      2 assets and 0 duplicates take 3001 of the disc's 358400 sectors.
+
+      level  alphabetical  seeks  planned  seeks  saved
+      t1          3.000 s      0  3.000 s      0   0.0%
+      total       3.000 s      0  3.000 s      0   0.0%
+
+      """
+    expect run_command("plan sizes t1 --disc 700M --speed 2048kb")
+      == CommandResult { stdout: expected }
+  })
+}
+
 test "an option that's out of range is refused" with scenarios {
   option = each("--disc 0", "--disc 8T", "--disc big", "--speed 0", "--seek=-1s", "--travel -1")
   with_game(() => {
