@@ -1,13 +1,12 @@
 # Notes
 
 ## Open questions
-- **Should `--disc 4.7GB` mean what's printed on a DVD?** GB is taken as G, a power of 1,024, so the
-  volume may be 7% too large for one. A CD's "700MB" really is in powers of 1,024. We could refuse
-  MB and GB as unclear.
+None.
 
 ## Rules that must always hold
 1. Every copy of an asset has the same bytes, and they're the bytes of my file.
-2. The volume is never larger than my disc, counting its directory and padding.
+2. The volume is never larger than my disc, counting its directory and padding. That holds when I
+   give its size in GB as it's printed there.
 3. Every asset is on the volume, even one that no level reads.
 4. No duplicate is wasted: leaving any one out would make the total load time longer.
 5. My traces never take longer in total than they would with alphabetical placement.
@@ -24,6 +23,7 @@
 - Alphabetical means by the names' bytes, so `Z` comes before `a`. That layout has no duplicates.
 - If the chains would be slower than alphabetical order, duplicates are added to that order.
 - An empty asset takes one sector. A disc's size is rounded down to whole sectors.
+- PB is a power of 1,000 like the other units with a B. The limit is 8T, so `8TB` is under it.
 - A copy's distance is measured to its first sector, and a tie goes to the copy ahead of the head.
 - No size is too large to be duplicated. Spare space goes first to the copies that save the most
   time per sector, which are the popular small ones.

@@ -46,7 +46,7 @@ Read is cli.Cli { head as "--head SECTOR" }
 pub type TraceFiles = List<cli.File> where it.size > 0
 pub type SeekTime = Duration where 0s <= it <= 1h, "has to be from 0s to 1h"
 
-// A number of bytes, such as 4096 or 700M.
+// A number of bytes, such as 4096, 700M or 4.7GB. M is a power of 1,024, and MB of 1,000.
 pub data Amount { bytes: ByteCount } where bytes > 0
 
 Amount is Shown {
@@ -60,7 +60,9 @@ Amount is FromText {
   misfit = "has to be a size such as 700M, above 0 and under 8T"
 
   fn read(text: Str) -> Amount? {
-    bytes = try ByteCount.of(try settings.SizeBase.binary.parse_size(text))
+    // KiB and the like are powers of 1,024 in either base.
+    base: settings.SizeBase = if text.lower_ascii().ends_with("b") { :decimal } else { :binary }
+    bytes = try ByteCount.of(try base.parse_size(text))
     if bytes == 0 { none } else { Amount { bytes } }
   }
 }
