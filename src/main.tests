@@ -118,6 +118,67 @@ test "a speed in kb is in thousands of bytes" with scenarios {
   })
 }
 
+test "a pack for each level is used if it's faster, and just fits" with scenarios {
+  with_letters("a b c d", ["a c", "d a b"], () => {
+    expected = """
+      4 assets and 1 duplicate take 6 of the disc's 6 sectors.
+
+      level  alphabetical  seeks  planned  seeks  saved
+      t1          0.103 s      1  0.003 s      0  96.8%
+      t2          0.205 s      2  0.105 s      1  48.8%
+      total       0.308 s      3  0.108 s      1  64.9%
+
+      """
+    expect run_command("plan sizes t1 t2 --disc 12K") == CommandResult { stdout: expected }
+  })
+}
+
+test "an asset that no level reads goes after the packs" with scenarios {
+  with_letters("a b c d e", ["a b", "d a e"], () => {
+    expected = """
+      5 assets and 1 duplicate take 7 of the disc's 7 sectors.
+
+      level  alphabetical  seeks  planned  seeks  saved
+      t1          0.003 s      0  0.003 s      0   0.0%
+      t2          0.305 s      3  0.105 s      1  65.6%
+      total       0.308 s      3  0.108 s      1  64.9%
+
+      """
+    expect run_command("plan sizes t1 t2 --disc 14K --travel 0")
+      == CommandResult { stdout: expected }
+  })
+}
+
+test "build writes the packs too" with scenarios {
+  with_letters("a b c d", ["b a c", "d b c"], () => {
+    for name in ["ant", "bee", "cat", "dog"] { write_file("assets/{name[..1]}", "{name}\n") }
+
+    report = """
+      4 assets and 2 duplicates take 7 of the disc's 7 sectors.
+
+      level  alphabetical  seeks  planned  seeks  saved
+      t1          0.305 s      3  0.005 s      0  98.4%
+      t2          0.205 s      2  0.105 s      1  48.8%
+      total       0.510 s      5  0.110 s      1  78.4%
+
+      """
+    expect run_command("build assets t1 t2 --disc 14K -o game.vol")
+      == CommandResult { stdout: report }
+
+    listing = """
+      sector  bytes  copies  asset
+           1      4       2  b
+           2      4       1  a
+           3      4       2  c
+           4      4       1  d
+           5      4       2  b
+           6      4       2  c
+
+      """
+    expect run_command("list game.vol") == CommandResult { stdout: listing }
+  })
+}
+
 test "an option that's out of range is refused" with scenarios {
   option = each("--disc 0", "--disc 8T", "--disc big", "--speed 0", "--seek=-1s", "--travel -1")
   with_game(() => {

@@ -41,6 +41,12 @@ def make_tangled_game(rng, own_count):
     return sizes, levels
 
 
+def make_shuffled_game(rng, asset_count, size, level_count, reads_per_level):
+    """The assets are all one size, and each level reads some of them in any order."""
+    sizes = {f"a{number:05}": size for number in range(asset_count)}
+    return sizes, [rng.sample(list(sizes), reads_per_level) for _ in range(level_count)]
+
+
 def plan(sizes, levels, disc_mb, travel, seconds):
     """Returns the first copy's sector, and the names in their order on the disc."""
     with open("sizes", "w") as file:
@@ -115,3 +121,8 @@ for seed, own_count, percent_left in [(1, 20, 35), (2, 30, 30), (2, 50, 25)]:
     tangled_game = make_tangled_game(random.Random(seed), own_count)
     for travel in [500, 0]:
         check(*tangled_game, 700, percent_left, removals=5, travel=travel, seconds=40)
+
+# A pack for each level has under a fifth of the seeks that alphabetical order does.
+for seed in [1, 2, 3]:
+    shuffled_game = make_shuffled_game(random.Random(seed), 1000, 20_000, 20, 500)
+    check(*shuffled_game, 700, percent_left=20, removals=20)
