@@ -70,6 +70,19 @@ pub fn model_worth(game: Game, order: [u32], slot: Int) -> Int? {
   if without.has(asset) { model_time(game, without) - model_time(game, order) } else { none }
 }
 
+// The layout with a pack for each level.
+pub fn model_packs(game: Game) -> List<u32> {
+  var order = List<u32>()
+  for level in game.traces.levels {
+    var pack = List<u32>()
+    for asset in game.traces.reads[level.start..level.end] { pack.push_unique(asset) }
+    order.extend(pack)
+  }
+
+  for asset in 0..game.catalog.assets.size { order.push_unique(u32(asset)) }
+  order
+}
+
 // A game with longer levels than a generated Sample usually has.
 pub fn busy_sample(edit rng: random.Rng) -> Sample {
   var sample = Sample {

@@ -6,7 +6,9 @@ import ./idle { idle_copies }
 import ./layout { Layout, alphabetical }
 import ./offers { Offer, best_offers, order_with }
 import ./replay { load_time }
-import ./rules { alphabetical_order, has_every_asset, has_no_waste, total_time, volume_size }
+import ./rules {
+  alphabetical_order, has_every_asset, has_no_waste, pack_order, total_time, volume_size,
+}
 import ./worth { order_without, useless_copies }
 
 // How many replays a round may spend on finding the good offers among bad ones.
@@ -58,6 +60,10 @@ pub fn plan(game: Game) -> Layout {
   claim if succeeds { has_every_asset(game.catalog, result.order) }
   claim if succeeds {
     total_time(game, result.order) <= total_time(game, alphabetical_order(game.catalog))
+  }
+
+  claim if succeeds and volume_size(game.catalog, pack_order(game)) <= game.disc.sectors {
+    total_time(game, result.order) <= total_time(game, pack_order(game))
   }
 
   claim if succeeds { has_no_waste(game, result.order) }

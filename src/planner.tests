@@ -1,7 +1,9 @@
 import random
 import ./catalog { parse_sizes }
 import ./disc { Disc, Sectors }
-import ./model { Loop, Sample, busy_sample, model_sectors, model_time, model_worth, wide_game }
+import ./model {
+  Loop, Sample, busy_sample, model_packs, model_sectors, model_time, model_worth, wide_game,
+}
 import ./replay { load_level, load_time }
 import ./traces { Traces, parse_trace }
 
@@ -120,6 +122,11 @@ fn check_rules(roomy: Game, spare: Int) -> Int {
   expect model_volume_sectors(game, order) <= game.disc.sectors
   for asset in plain { expect order.has(asset) }
   expect model_time(game, order) <= model_time(game, plain)
+  packs = model_packs(game)
+  if model_volume_sectors(game, packs) <= game.disc.sectors {
+    expect model_time(game, order) <= model_time(game, packs)
+  }
+
   for slot in 0..order.size {
     if model_worth(game, order, slot) is some(saving) { expect saving > 0 }
   }
@@ -147,6 +154,18 @@ test "it keeps them with dozens of assets, and a directory of several sectors" {
   }
 
   expect duplicates > 300
+}
+
+test "it keeps them when the packs just fit, or just don't" {
+  set_time_limit(120s)
+  for seed in 0..200 {
+    var rng = random.new(seed)
+    game = if seed < 15 { wide_game(edit rng) } else { busy_sample(edit rng).game() }
+    spare =
+      model_volume_sectors(game, model_packs(game)) - model_volume_sectors(game, plain_order(game))
+    _ = check_rules(game, spare)
+    if spare > 0 { _ = check_rules(game, spare - 1) }
+  }
 }
 
 test "no time overflows on the slowest drive that's accepted" {

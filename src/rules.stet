@@ -72,6 +72,20 @@ pub spec fn alphabetical_order(catalog: Catalog) -> [u32] {
   range_list(0, catalog.assets.size).map(asset => u32.wrap(asset))
 }
 
+// A pack for each level in turn, and then the assets that no level reads, alphabetically.
+pub spec fn pack_order(game: Game) -> [u32] {
+  reads = game.traces.reads
+  game.traces.levels.flat_map(level => first_reads(reads.slice(level.start, level.end) else []))
+    + alphabetical_order(game.catalog).filter(asset => not reads.has(asset))
+}
+
+// Each asset that's read, once, in the order of their first reads.
+pub spec fn first_reads(reads: [u32]) -> List<u32> {
+  asset = reads.last() else return []
+  earlier = reads[..reads.size - 1]
+  if earlier.has(asset) { first_reads(earlier) } else { first_reads(earlier) + [asset] }
+}
+
 // ## Which copy is opened
 
 // No other copy of the asset starts nearer the head, and any that's as near is behind this one.

@@ -82,6 +82,16 @@ def seek_time(sectors, levels, order, travel):
     return time
 
 
+def pack_order(sizes, levels):
+    packs = [name for level in levels for name in dict.fromkeys(level)]
+    return packs + sorted(set(sizes) - set(packs))
+
+
+def volume_sectors(sectors, order):
+    directory = 28 + sum(12 + len(name) for name in sectors) + 4 * len(order)
+    return -(-directory // 2048) + sum(sectors[name] for name in order)
+
+
 def check(sizes, levels, disc_mb, percent_left, removals, travel=500, seconds=120):
     sectors = {name: max(-(-size // 2048), 1) for name, size in sizes.items()}
     first_sector, order = plan(sizes, levels, disc_mb, travel, seconds)
@@ -91,6 +101,10 @@ def check(sizes, levels, disc_mb, percent_left, removals, travel=500, seconds=12
     time = seek_time(sectors, levels, order, travel)
     alphabetical = seek_time(sectors, levels, sorted(sizes), travel)
     assert time * 100 <= alphabetical * percent_left, (time, alphabetical)
+
+    packs = pack_order(sizes, levels)
+    if volume_sectors(sectors, packs) <= disc_mb * 512:
+        assert time <= seek_time(sectors, levels, packs, travel), "the packs are faster"
 
     tried = 0
     for slot in random.Random(2).sample(range(len(order)), len(order)):
