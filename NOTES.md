@@ -14,6 +14,8 @@ None.
 7. A build that fails leaves my last volume as it was, and no build overwrites one of its inputs.
    The one exception is a disk that fails just after the new volume is in place. The build may then
    exit with 1 and leave the whole new volume.
+8. If a pack per level fits on my disc with its directory, my traces never take longer in total than
+   they would with those packs. README.md says exactly what that layout is.
 
 ## Other rules that a user would notice
 - Only the total is promised. One level may get slower so that others get faster.
@@ -22,6 +24,8 @@ None.
 - Nothing is cached, so an asset that a level reads twice is read from the disc twice.
 - Alphabetical means by the names' bytes, so `Z` comes before `a`. That layout has no duplicates.
 - If the chains would be slower than alphabetical order, duplicates are added to that order.
+- The packs are chosen only if they're faster as they stand, and a tie goes to the chains. Their
+  wasted copies are then dropped, and no more are added. If they don't all fit, none is tried.
 - An empty asset takes one sector. A disc's size is rounded down to whole sectors.
 - PB is a power of 1,000 like the other units with a B. The limit is 8T, so `8TB` is under it.
 - A copy's distance is measured to its first sector, and a tie goes to the copy ahead of the head.

@@ -5,6 +5,7 @@ import ./game { Game }
 import ./idle { idle_copies }
 import ./layout { Layout, alphabetical }
 import ./offers { Offer, best_offers, order_with }
+import ./packs { packed_order }
 import ./replay { load_time }
 import ./rules {
   alphabetical_order, has_every_asset, has_no_waste, pack_order, total_time, volume_size,
@@ -99,7 +100,28 @@ pub fn plan(game: Game) -> Layout {
   // Dropping one copy can make another useless.
   while drop_useless_copies(game, edit best) { drop_idle_copies(game, edit best) }
 
+  try_packs(game, edit best)
   best.layout
+}
+
+// Takes a pack for each level, less the waste, if that fits and is faster. It's weighed against the
+// finished layout, since the one that's ahead at an earlier stage may not end up the faster.
+fn try_packs(game: Game, edit best: Timed) {
+  proved require is_sound(game, best) and has_no_waste(game, best.layout.order)
+  claim is_sound(game, best) and best.time <= old best.time
+  claim has_no_waste(game, best.layout.order)
+  claim if volume_size(game.catalog, pack_order(game)) <= game.disc.sectors {
+    best.time <= total_time(game, pack_order(game))
+  }
+
+  order = packed_order(game)
+  if volume_sectors(game.catalog, order) > game.disc.sectors { return }
+
+  packed = timed(game, Layout(game.catalog, order))
+  if packed.time >= best.time { return }
+
+  best = packed
+  while drop_useless_copies(game, edit best) { drop_idle_copies(game, edit best) }
 }
 
 // Tries all the offers at once. If a batch doesn't lower the load time, it tries each half.
