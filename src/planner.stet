@@ -8,8 +8,9 @@ import ./offers { Offer, best_offers, order_with }
 import ./packs { packed_order }
 import ./replay { load_time }
 import ./rules {
-  alphabetical_order, has_every_asset, has_no_waste, pack_order, total_time, volume_size,
+  alphabetical_order, has_every_asset, has_no_waste, is_wasted, pack_order, total_time, volume_size,
 }
+import ./sweep { sweep_copies }
 import ./worth { order_without, useless_copies }
 
 // How many replays a round may spend on finding the good offers among bad ones.
@@ -121,7 +122,7 @@ fn try_packs(game: Game, edit best: Timed) {
   if packed.time >= best.time { return }
 
   best = packed
-  while drop_useless_copies(game, edit best) { drop_idle_copies(game, edit best) }
+  while sweep_useless_copies(game, edit best) {}
 }
 
 // Tries all the offers at once. If a batch doesn't lower the load time, it tries each half.
@@ -153,7 +154,27 @@ fn drop_useless_copies(game: Game, edit best: Timed) -> Bool {
   claim is_sound(game, best) and best.time <= old best.time
   claim result or has_no_waste(game, best.layout.order)
 
+  drop_batch(game, edit best, useless_copies(game, best.layout))
+}
+
+// The same, and in far fewer passes on a layout of packs. The chains don't use it, since the order
+// in which copies go changes the total, and some games would get slower.
+fn sweep_useless_copies(game: Game, edit best: Timed) -> Bool {
+  proved require is_sound(game, best)
+  claim is_sound(game, best) and best.time <= old best.time
+  claim result or has_no_waste(game, best.layout.order)
+
   useless = useless_copies(game, best.layout)
+  swept = sweep_copies(game, best.layout, useless)
+  drop_batch(game, edit best, if swept.is_empty() { useless } else { swept })
+}
+
+// Drops at least the first of these copies. Returns false if there are none.
+fn drop_batch(game: Game, edit best: Timed, useless: [Int]) -> Bool {
+  proved require is_sound(game, best)
+  proved require every slot in useless { is_wasted(game, best.layout.order, slot) }
+  claim is_sound(game, best) and best.time <= old best.time
+  claim result or (useless.is_empty() and best.layout.order == old best.layout.order)
 
   // Copies that can each go may be missed if they all go, so the batch shrinks until it's harmless.
   var count = useless.size
