@@ -179,6 +179,8 @@ fn drop_batch(game: Game, edit best: Timed, useless: [Int]) -> Bool {
   // Copies that can each go may be missed if they all go, so the batch shrinks until it's harmless.
   var count = useless.size
   while count > 0 {
+    invariant count > 0 or useless.is_empty()
+
     trial = timed(game, Layout(game.catalog, order_without(best.layout, useless[..count])))
     if trial.time <= best.time {
       best = trial

@@ -42,7 +42,11 @@ pub fn sweep_copies(game: Game, layout: Layout, candidates: [Int]) -> List<Int> 
   claim every slot in result { candidates.has(slot) }
 
   var is_candidate = List.filled(layout.order.size, false)
-  for slot in candidates { is_candidate[slot] = true }
+  for done, slot in candidates {
+    invariant every other, flag in is_candidate { flag == candidates[..done].has(other) }
+
+    is_candidate[slot] = true
+  }
 
   is_gone = List.filled(layout.order.size, false)
   var sweep = Sweep { game, layout, route: Route(game, layout), is_candidate, is_gone }
@@ -50,6 +54,8 @@ pub fn sweep_copies(game: Game, layout: Layout, candidates: [Int]) -> List<Int> 
 
   var slots = List<Int>()
   for slot in 0..layout.order.size {
+    invariant every earlier in slots { candidates.has(earlier) }
+
     sweep.reach(slot)
     if is_candidate[slot] and sweep.drop_if_harmless(slot) { slots.push(slot) }
   }
