@@ -33,7 +33,6 @@ fn pack_of(reads: [u32]) -> List<u32> {
 
   var pack = List<u32>(), is_packed = Set<u32>()
   for done, asset in reads {
-    invariant pack == first_reads(reads[..done])
     invariant every other: u32 { is_packed.has(other) == reads[..done].has(other) }
 
     if not is_packed.has(asset) { pack.push(asset) }

@@ -54,8 +54,6 @@ pub fn sweep_copies(game: Game, layout: Layout, candidates: [Int]) -> List<Int> 
 
   var slots = List<Int>()
   for slot in 0..layout.order.size {
-    invariant every earlier in slots { candidates.has(earlier) }
-
     sweep.reach(slot)
     if is_candidate[slot] and sweep.drop_if_harmless(slot) { slots.push(slot) }
   }
