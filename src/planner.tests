@@ -168,6 +168,22 @@ test "it keeps them when the packs just fit, or just don't" {
   }
 }
 
+// Each pass weighs every copy, so their number decides how long planning takes.
+test "the packs' waste goes in a few passes, even if levels read the same assets in any order" {
+  set_time_limit(120s)
+  var rng = random.new(1), names = List.filled_by(1000, asset => "{asset}"), levels = List<Text>()
+  sizes = names.map(name => "1 {name}").join("\n")
+  for _ in 0..25 {
+    rng.shuffle(edit names)
+    levels.push(names.join(" "))
+  }
+
+  game = game_of(sizes, levels.map(level => level[..]), 60_000)
+  var best = timed(game, Layout(game.catalog, packed_order(game))), passes = 0
+  while sweep_useless_copies(game, edit best) { passes += 1 }
+  expect passes <= 20
+}
+
 test "no time overflows on the slowest drive that's accepted" {
   for seed in 0..50 {
     var rng = random.new(seed)
