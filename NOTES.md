@@ -15,11 +15,27 @@ None.
    The one exception is a disk that fails just after the new volume is in place. The build may then
    exit with 1 and leave the whole new volume.
 8. If a pack per level fits on my disc with its directory, my traces never take longer in total than
-   they would with those packs. README.md says exactly what that layout is.
+   they would with those packs. README.md says exactly what that layout is. The one exception is a
+   layout that's less over my limits, in sum, than the one that I'd get with no limits.
+9. If a command that's given limits succeeds, every trace loads within its limit on that layout. A
+   build that misses one leaves my last volume as it was.
+10. Giving limits never leaves my traces further over them, in sum, than giving none. If the layout
+    that I'd get with no limits meets them all, it's the plan.
+11. Rules 2, 4 and 5 outrank my limits. So a duplicate that would meet a limit, but wouldn't lower
+    the total, isn't kept.
 
 ## Other rules that a user would notice
-- Only the total is promised. One level may get slower so that others get faster.
-- Each trace counts once. To give a level more weight, name its trace more than once.
+- Without limits, only the total is promised. One level may get slower so that others get faster.
+  With them, a level that has no limit, or has time to spare, may get much slower.
+- Each trace counts once. To give a level more weight, name its trace more than once. It then counts
+  that often in the sum of overruns too, and has that many lines on standard error if it's over.
+- The planner lowers the sum of overruns, and not the number of levels that miss. A level whose
+  limit is impossible is still made as fast as it can be.
+- In a limits file, the time ends at the first space, so write `1m30s` and not `1m 30s`. The rest of
+  the line is the name, and `./a` isn't `a`.
+- A name in a limits file covers a trace even if a longer name wins for it. Only the first wrong line
+  is reported. A file with no lines gives no limits, but the table still gains its columns.
+- `list`, `read` and `check` refuse `--limit` and `--limits`.
 - A level starts with the head just after the directory, which is taken to be in memory already.
 - Nothing is cached, so an asset that a level reads twice is read from the disc twice.
 - Alphabetical means by the names' bytes, so `Z` comes before `a`. That layout has no duplicates.
