@@ -2,6 +2,7 @@
 import cli
 import settings
 import ./disc { ByteCount, Disc, Nanoseconds, Sectors, sector_bytes }
+import ./limits { GivenTime }
 
 const cd_size = Amount { bytes: 700 << 20 }
 
@@ -29,7 +30,7 @@ pub data Read {
 
 // Lays out game assets on a slow disc, so that levels load with little seeking.
 pub data Options {
-  seek: SeekTime = 100ms,                        // the time to move the head at all
+  seek: GivenTime = 100ms,                       // the time to move the head at all
   travel: Nanoseconds = 500,                     // nanoseconds more for each sector that it crosses
   speed: Amount = Amount { bytes: 1200 << 10 },  // bytes read in a second
   command: Command,
@@ -44,7 +45,6 @@ Build is cli.Cli { out as "-o --out VOLUME", disc as "--disc SIZE" }
 Read is cli.Cli { head as "--head SECTOR" }
 
 pub type TraceFiles = List<cli.File> where it.size > 0
-pub type SeekTime = Duration where 0s <= it <= 1h, "has to be from 0s to 1h"
 
 // A number of bytes, such as 4096, 700M or 4.7GB. M is a power of 1,024, and MB of 1,000.
 pub data Amount { bytes: ByteCount } where bytes > 0
