@@ -8,6 +8,7 @@ pub type GivenTime = Duration where 0s <= it <= 1h, "has to be from 0s to 1h"
 
 pub data Limits {
   times: List<Nanoseconds?>,  // one for each level, in the order of the traces
+  are_given: Bool,            // whether either option was used, even if it gave no level a limit
 }
 
 pub data BadLimit { line: Int, problem: Problem }
@@ -21,6 +22,11 @@ BadLimit is Shown {
       :covers_nothing(name) => "line {@line}: {name} covers no trace"
     }
   }
+}
+
+// The same limit for every level, or none for any.
+pub fn common_limits(levels: [Level], common: GivenTime?) -> Limits {
+  Limits { times: levels.map(_ => nanoseconds(common)), are_given: common is not none }
 }
 
 // Reads lines such as "20s levels/cave.txt" or "1.5s menus/", and skips blank ones. The longest
@@ -46,11 +52,13 @@ pub fn parse_limits(text: Str, levels: [Level], common: GivenTime?) -> Limits {
       if named.get(name) is some(longer) { limit = longer }
     }
 
-    times.push(limit.map(given => given.micros() * 1000))
+    times.push(nanoseconds(limit))
   }
 
-  Limits { times }
+  Limits { times, are_given: true }
 }
+
+fn nanoseconds(limit: GivenTime?) -> Nanoseconds? { (try limit).micros() * 1000 }
 
 fn parse_line(line: Str) -> (GivenTime, Str)? {
   (written, some(name)) = line.cut(' ') else return none

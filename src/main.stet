@@ -8,7 +8,9 @@ import ./catalog { Catalog, parse_sizes }
 import ./disc { sector_bytes }
 import ./game { Game }
 import ./layout { Layout }
-import ./options { Build, Options, Plan, Read }
+import ./limits { GivenTime, Limits, common_limits, parse_limits }
+import ./options { Build, Options, Plan, Read, Replay }
+import ./overruns { Missed, require_met }
 import ./planner
 import ./report
 import ./rules { has_every_asset, volume_size }
@@ -49,6 +51,14 @@ fn read_traces(files: [cli.File], catalog: Catalog) -> Traces {
   traces
 }
 
+fn read_limits(game: Game, common: GivenTime?, limits_file: cli.File?) -> Limits {
+  file = limits_file else return common_limits(game.traces.levels, common)
+  text = read_text(file)
+  parse_limits(text, game.traces.levels, common) catch e {
+    fail BadFile { name: file.text(), problem: "{e}" }
+  }
+}
+
 fn open_volume(file: cli.File) -> Volume {
   volume.open(file.path()) catch Fault(fault) {
     fail BadFile { name: file.text(), problem: "{fault}" }
@@ -58,12 +68,15 @@ fn open_volume(file: cli.File) -> Volume {
 fn plan(sizes: cli.File, trace_files: [cli.File], how: Plan, options: Options) {
   catalog = read_sizes(sizes)
   game = Game(catalog, read_traces(trace_files, catalog), options.disc(how.disc.bytes))
+  limits = read_limits(game, how.limit, how.limits)
   layout = planner.plan(game)
   if how.list {
     io.write_stdout(report.listing(game.catalog, layout))
   } else {
-    print_report(game, layout)
+    print_report(game, limits, layout)
   }
+
+  require_met(game, limits, layout)
 }
 
 fn build(assets: cli.File, trace_files: [cli.File], how: Build, options: Options) {
@@ -73,6 +86,8 @@ fn build(assets: cli.File, trace_files: [cli.File], how: Build, options: Options
   claim before io.save_with(path, _, _) {
     path == how.out.path() and is_input(path, assets.path(), trace_files) returned false
   }
+
+  claim before io.save_with(path, _, _) { is_limits_file(path, how.limits) returned false }
 
   // What it writes is the plan, and fits the disc that the command line gave.
   claim if succeeds { builder.write_volume returned _ }
@@ -95,14 +110,24 @@ fn build(assets: cli.File, trace_files: [cli.File], how: Build, options: Options
     }
   }
 
+  if is_limits_file(how.out.path(), how.limits) {
+    fail BadFile { name: how.out.text(), problem: "the volume can't be the file of limits" }
+  }
+
   catalog = builder.list_assets(folder)
   game = Game(catalog, read_traces(trace_files, catalog), options.disc(how.disc.bytes))
+  limits = read_limits(game, how.limit, how.limits)
   layout = planner.plan(game)
+  require_met(game, limits, layout) catch missed {
+    print_report(game, limits, layout)
+    fail missed
+  }
+
   io.save_with(how.out.path(), add => {
     _ = builder.write_volume(folder, game.catalog, layout, add)
 
     // Printing can fail the build, so it has to come before the last volume is replaced.
-    print_report(game, layout)
+    print_report(game, limits, layout)
   })
 }
 
@@ -112,11 +137,17 @@ fn is_input(path: Path, assets: Path, trace_files: [cli.File]) -> Bool {
     or trace_files.any(file => io.is_same_file(path, file.path()))
 }
 
-fn replay(file: cli.File, trace_files: [cli.File], options: Options) {
+fn is_limits_file(path: Path, limits_file: cli.File?) -> Bool {
+  limits_file is some(file) and io.is_same_file(path, file.path())
+}
+
+fn replay(file: cli.File, trace_files: [cli.File], how: Replay, options: Options) {
   opened = open_volume(file)
   traces = read_traces(trace_files, opened.catalog)
   game = Game(opened.catalog, traces, options.disc(opened.sectors * sector_bytes))
-  io.write_stdout(report.comparison(game, opened.layout))
+  limits = read_limits(game, how.limit, how.limits)
+  io.write_stdout(report.comparison(game, limits, opened.layout))
+  require_met(game, limits, opened.layout)
 }
 
 fn list(file: cli.File) {
@@ -124,8 +155,8 @@ fn list(file: cli.File) {
   io.write_stdout(report.listing(opened.catalog, opened.layout))
 }
 
-fn print_report(game: Game, layout: Layout) {
-  io.write_stdout("{report.summary(game, layout)}\n{report.comparison(game, layout)}")
+fn print_report(game: Game, limits: Limits, layout: Layout) {
+  io.write_stdout("{report.summary(game, layout)}\n{report.comparison(game, limits, layout)}")
 }
 
 fn read_asset(file: cli.File, name: Str, how: Read) {
@@ -150,17 +181,26 @@ fn run(options: Options) {
   match options.command {
     :plan(sizes, traces, how) => plan(sizes, traces, how, options)
     :build(folder, traces, how) => build(folder, traces, how, options)
-    :replay(file, traces) => replay(file, traces, options)
+    :replay(file, traces, how) => replay(file, traces, how, options)
     :list(file) => list(file)
     :read(file, name, how) => read_asset(file, name, how)
     :check(file) => check(file)
   }
 }
 
+fn report_misses(missed: Missed) -> u8 {
+  for miss in missed.misses {
+    Log.line("discplan: {system.unquoted_line(report.complaint(miss))}")
+  }
+
+  3
+}
+
 fn main() -> u8 {
   options = cli.read<Options>("discplan") catch e { return cli.report(e) }
   run(options) catch e {
     message = match e {
+      Missed(missed) => return report_misses(missed)
       io.Error(failure) => failure.unquoted()
       else => "{e}"
     }

@@ -364,3 +364,157 @@ test "a volume whose directory takes several sectors reads back" with scenarios 
     expect run_command("list game.vol").stdout.lines()[1] == "     4   5000       1  cave.ogg"
   })
 }
+
+// ## Limits
+
+fn missed(stdout: Str, complaints: [Str]) -> CommandResult {
+  CommandResult {
+    exit_code: 3,
+    stdout,
+    stderr: complaints.map(line => "discplan: {line}\n").join(""),
+  }
+}
+
+test "a limit is missed if meeting it would be slower than alphabetical order" with scenarios {
+  with_letters("a b c", ["a b c", "a b c", "c b a"], () => {
+    write_file("limits", "50ms t3\n")
+    expected = """
+      3 assets and 0 duplicates take 4 of the disc's 4 sectors.
+
+      level  alphabetical  seeks  planned  seeks  saved    limit     over
+      t1          0.005 s      0  0.005 s      0   0.0%        -        -
+      t2          0.005 s      0  0.005 s      0   0.0%        -        -
+      t3          0.305 s      3  0.305 s      3   0.0%  0.050 s  0.256 s
+      total       0.315 s      3  0.315 s      3   0.0%        -  0.256 s
+
+      """
+    complaint = "t3 is 0.256 s over its limit of 0.050 s"
+    command = "plan sizes t1 t2 t3 --disc 8K"
+    expect run_command("{command} --limits limits") == missed(expected, [complaint])
+    expect run_command("{command} --limits limits --list")
+      == missed(run_command("{command} --list").stdout, [complaint])
+  })
+}
+
+// With no seeks, the level takes exactly 2 ms. It has one of a second.
+test "a limit is met, or impossible, by the exact time" with scenarios {
+  with_letters("a", ["a a"], () => {
+    command = "plan sizes t1 --disc 4K --seek 1s --travel 0 --speed 2048000"
+    expect run_command("{command} --limit 1002ms").exit_code == 0
+    expect run_command("{command} --limit 1001999us").stderr
+      == "discplan: t1 is 0.001 s over its limit of 1.002 s\n"
+    expect run_command("{command} --limit 2ms").stderr
+      == "discplan: t1 is 1.000 s over its limit of 0.002 s\n"
+    expect run_command("{command} --limit 1999us").stderr.contains("impossible")
+  })
+}
+
+test "a trace that's named twice counts twice" with scenarios {
+  with_letters("a", ["a"], () => {
+    result = run_command("plan sizes t1 t1 --limit 0s --speed 2048000")
+    expect result.stdout.ends_with("-  0.002 s\n") and result.stderr.lines().size == 2
+  })
+}
+
+test "an empty file of limits still adds the columns" with scenarios {
+  with_letters("a", ["a"], () => {
+    write_file("limits", "\u{feff}\r\n")
+    expect run_command("plan sizes t1 --limits limits").stdout
+      .ends_with("total       0.002 s      0  0.002 s      0   0.0%      -     -\n")
+  })
+}
+
+test "a limit is written and bounded like a seek" with scenarios {
+  time = each("0", "1h", "1m30s", "1.5s", "PT5M", "2000ns", "1500ns", "5", "-1s", "3601s", "")
+  with_letters("a", [""], () => {
+    write_file("limits", "{time} t1\n")
+    code = run_command("plan sizes t1 --seek={time}").exit_code
+    expect run_command("plan sizes t1 --limit={time}").exit_code == code
+    expect run_command("plan sizes t1 --limits limits").exit_code == if code == 0 { 0 } else { 1 }
+  })
+}
+
+fn with_town(scene: fn()) {
+  scenarios.run(main, autostart: false, () => {
+    for name in ["ant", "bee", "cat"] { write_file("assets/{name[..1]}", "{name}\n") }
+    write_file("town/take1", "b\na\n")
+    write_file("town/take2", "b\na\n")
+    write_file("cave", "c\na\n")
+    write_file("limits", "150ms town/\n")
+    scene()
+  })
+}
+
+const build_town = "build assets town/take1 town/take2 cave --disc 10K"
+
+test "a mistake in the limits names their file and line" with scenarios {
+  with_town(() => {
+    write_file("sizes", "2048 a\n2048 b\n")
+    for (text, problem) in [
+      ("20s town/\n20s town\n", "line 2: town covers no trace"),
+      ("20s town/\n\n1s town/\n", "line 3: town/ is listed twice"),
+      ("20 town/", "line 1: expected a time from 0s to 1h, a space and a trace's name"),
+    ] {
+      write_file("limits", text)
+      expect run_command("plan sizes town/take1 --limits limits") == refusal("limits: {problem}")
+    }
+
+    expect run_command("plan sizes town/take1 --limits nowhere")
+      == refusal("nowhere: no such file or folder")
+  })
+}
+
+test "a build that misses a limit writes no volume" with scenarios {
+  with_town(() => {
+    expected = """
+      3 assets and 1 duplicate take 5 of the disc's 5 sectors.
+
+      level       alphabetical  seeks  planned  seeks  saved    limit     over
+      town/take1       0.203 s      2  0.003 s      0  98.4%  0.003 s  0.001 s
+      town/take2       0.203 s      2  0.003 s      0  98.4%  0.003 s  0.001 s
+      cave             0.203 s      2  0.103 s      1  49.2%  0.003 s  0.101 s
+      total            0.610 s      6  0.110 s      1  82.0%        -  0.102 s
+
+      """
+    why = "of 0.003 s, which is impossible: it would be 0.001 s over even with no seeks"
+    outcome = missed(expected, [
+      "town/take1 is 0.001 s over its limit {why}",
+      "town/take2 is 0.001 s over its limit {why}",
+      "cave is 0.101 s over its limit {why}",
+    ])
+    expect run_command("{build_town} --limit 3ms -o game.vol") == outcome
+    expect read_file("game.vol") is none
+
+    write_file("game.vol", "old")
+    expect run_command("{build_town} --limit 3ms -o game.vol") == outcome
+    expect read_file("game.vol") == "old"
+  })
+}
+
+test "a volume can't replace the file of limits" with scenarios {
+  out = each("limits", "./limits")
+  with_town(() => {
+    expect run_command("{build_town} --limits limits -o {out}")
+      == refusal("{out}: the volume can't be the file of limits")
+    expect read_file("limits") == "150ms town/\n"
+  })
+}
+
+test "replay judges the volume as it is" with scenarios {
+  with_town(() => {
+    expect run_command("build assets cave town/take1 --disc 10K -o game.vol").exit_code == 0
+    expected = """
+      level       alphabetical  seeks  planned  seeks  saved    limit     over
+      town/take1       0.203 s      2  0.103 s      1  49.2%  0.150 s        -
+      town/take2       0.203 s      2  0.103 s      1  49.2%  0.150 s        -
+      cave             0.203 s      2  0.003 s      0  98.4%  0.003 s  0.001 s
+      total            0.610 s      6  0.210 s      2  65.6%        -  0.001 s
+
+      """
+    command = "replay game.vol town/take1 town/take2 cave --limits limits"
+    why = "which is impossible: it would be 0.001 s over even with no seeks"
+    expect run_command("{command} --limit 3333us")
+      == missed(expected, ["cave is 0.001 s over its limit of 0.003 s, {why}"])
+    expect run_command("{command} --limit 3334us").exit_code == 0
+  })
+}

@@ -9,7 +9,7 @@ const cd_size = Amount { bytes: 700 << 20 }
 pub type Command =
   | plan(sizes: cli.File, traces: TraceFiles, Plan)  // plan from a list of sizes
   | build(folder: cli.File, traces: TraceFiles, Build)  // plan from a folder, and write the volume
-  | replay(volume: cli.File, traces: TraceFiles)  // time some traces on a finished volume
+  | replay(volume: cli.File, traces: TraceFiles, Replay)  // time some traces on a finished volume
   | list(volume: cli.File)  // print where each copy is
   | read(volume: cli.File, name: Text, Read)  // print an asset, from the copy nearest the head
   | check(volume: cli.File)  // check the directory, and that each asset's copies are the same
@@ -17,11 +17,20 @@ pub type Command =
 pub data Plan {
   list: Bool,              // print where each copy would go, in place of the times
   disc: Amount = cd_size,  // the disc's size
+  limit: GivenTime?,       // the longest that any trace may take to load
+  limits: cli.File?,       // a file of limits, with a time and a trace's name on each line
 }
 
 pub data Build {
   out: cli.File,           // the volume to write
   disc: Amount = cd_size,  // the disc's size
+  limit: GivenTime?,       // the longest that any trace may take to load
+  limits: cli.File?,       // a file of limits, with a time and a trace's name on each line
+}
+
+pub data Replay {
+  limit: GivenTime?,  // the longest that any trace may take to load
+  limits: cli.File?,  // a file of limits, with a time and a trace's name on each line
 }
 
 pub data Read {
@@ -40,8 +49,18 @@ pub Options is cli.Cli {
   seek as "--seek TIME", travel as "--travel NS", speed as "--speed SIZE", command as "COMMAND"
 }
 
-Plan is cli.Cli { disc as "--disc SIZE" }
-Build is cli.Cli { out as "-o --out VOLUME", disc as "--disc SIZE" }
+Plan is cli.Cli {
+  disc as "--disc SIZE", limit as "--limit TIME", limits as "--limits FILE"
+}
+
+Build is cli.Cli {
+  out as "-o --out VOLUME",
+  disc as "--disc SIZE",
+  limit as "--limit TIME",
+  limits as "--limits FILE"
+}
+
+Replay is cli.Cli { limit as "--limit TIME", limits as "--limits FILE" }
 Read is cli.Cli { head as "--head SECTOR" }
 
 pub type TraceFiles = List<cli.File> where it.size > 0

@@ -5,6 +5,8 @@ import ./directory
 import ./disc { Disc }
 import ./game { Game }
 import ./layout { Layout, alphabetical }
+import ./limits { Limits }
+import ./overruns { Miss, overrun }
 import ./replay { Tally, load_level }
 
 pub fn summary(game: Game, layout: Layout) -> Text {
@@ -28,20 +30,39 @@ pub fn listing(catalog: Catalog, layout: Layout) -> Text {
 }
 
 // A table of each level's load time with alphabetical placement, and with this layout.
-pub fn comparison(game: Game, layout: Layout) -> Text {
+pub fn comparison(game: Game, limits: Limits, layout: Layout) -> Text {
   plain = alphabetical(game.catalog)
   var rows: List<List<Text>> = [["level", "alphabetical", "seeks", "planned", "seeks", "saved"]]
-  var total_before = Tally {}, total_after = Tally {}
-  for level in game.traces.levels {
+  var total_before = Tally {}, total_after = Tally {}, total_over = 0
+  var limit_cells: List<List<Text>> = [["limit", "over"]]
+  for number, level in game.traces.levels {
     before = load_level(plain, game.reads_of(level))
     after = load_level(layout, game.reads_of(level))
     rows.push(comparison_row(level.name, before, after, game.disc))
     total_before.add(before)
     total_after.add(after)
+
+    limit = limits.times[number]
+    over = overrun(after.time(game.disc), limit)
+    limit_cells.push([limit.map(most => seconds(most)) else "-", overrun_text(over)])
+    total_over += over
   }
 
   rows.push(comparison_row("total", total_before, total_after, game.disc))
-  unicode.format_table(rows, [:left, :right, :right, :right, :right, :right])
+  limit_cells.push(["-", overrun_text(total_over)])
+  if limits.are_given {
+    for at, cells in limit_cells { rows[at].extend(cells) }
+  }
+
+  unicode.format_table(rows, [:left, :right, :right, :right, :right, :right, :right, :right])
+}
+
+pub fn complaint(miss: Miss) -> Text {
+  over = "{miss.name} is {overrun_text(miss.overrun)} over its limit of {seconds(miss.limit)}"
+  if miss.time_with_no_seeks <= miss.limit { return over }
+
+  excess = overrun_text(miss.time_with_no_seeks - miss.limit)
+  "{over}, which is impossible: it would be {excess} over even with no seeks"
 }
 
 fn comparison_row(name: Str, before: Tally, after: Tally, disc: Disc) -> List<Text> {
@@ -54,10 +75,17 @@ fn seconds(nanoseconds: Int) -> Text {
   "{ms / 1000}.{(ms % 1000).zero_pad(3)} s"
 }
 
+// It's rounded up, so that a miss never looks like 0.
+fn overrun_text(nanoseconds: Int) -> Text {
+  if nanoseconds == 0 { "-" } else { seconds(nanoseconds.round_up(1_000_000)) }
+}
+
 fn percent_saved(was: Int, now: Int) -> Text {
   if was == 0 { "-" } else { "{(100.0 * F64(was - now) / F64(was)).to_fixed(1)}%" }
 }
 
 expect seconds(0) == "0.000 s" and seconds(12_049_500_000) == "12.050 s"
+expect overrun_text(0) == "-" and overrun_text(1) == "0.001 s"
+expect overrun_text(1_000_000) == "0.001 s" and overrun_text(1_000_001) == "0.002 s"
 expect percent_saved(8, 3) == "62.5%" and percent_saved(4, 5) == "-25.0%"
 expect percent_saved(0, 0) == "-"

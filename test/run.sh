@@ -50,6 +50,9 @@ ln -s later.vol fair.vol
 "$PROGRAM" check later.vol > out
 ln -s cave trace.vol
 refuses "can't be a trace" build assets cave -o trace.vol
+echo '1h cave' > limits
+ln -s limits limits.vol
+refuses "can't be the file of limits" build assets cave --limits limits -o limits.vol
 cp assets/cave/map map
 ln assets/cave/map hard.vol
 "$PROGRAM" build assets cave -o hard.vol > report

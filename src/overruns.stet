@@ -1,0 +1,35 @@
+// Judges a layout against the levels' limits.
+import ./game { Game }
+import ./layout { Layout }
+import ./limits { Limits }
+import ./replay { load_level }
+import ./traces { Level }
+
+// A level that's over its limit. The times are in nanoseconds.
+pub data Miss { name: Text, limit: Int, overrun: Int, time_with_no_seeks: Int }
+
+pub data Missed { misses: List<Miss> }
+
+// How far a load time is over its limit, if there is one.
+pub fn overrun(time: Int, limit: Int?) -> Int {
+  if limit is some(most) and time > most { time - most } else { 0 }
+}
+
+// Fails unless every level loads within its limit.
+pub fn require_met(game: Game, limits: Limits, layout: Layout) {
+  var misses = List<Miss>()
+  for number, level in game.traces.levels {
+    limit = limits.times[number] else continue
+    over = overrun(load_level(layout, game.reads_of(level)).time(game.disc), limit)
+    if over == 0 { continue }
+
+    least = time_with_no_seeks(game, level)
+    misses.push(Miss { name: level.name, limit, overrun: over, time_with_no_seeks: least })
+  }
+
+  if not misses.is_empty() { fail Missed { misses } }
+}
+
+fn time_with_no_seeks(game: Game, level: Level) -> Int {
+  game.disc.transfer * game.reads_of(level).sum(asset => Int(game.catalog.assets[asset].sectors()))
+}
