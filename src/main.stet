@@ -5,13 +5,14 @@ import io
 import system
 import ./builder
 import ./catalog { Catalog, parse_sizes }
+import ./chase { plan_within }
 import ./disc { sector_bytes }
 import ./game { Game }
 import ./layout { Layout }
 import ./limits { GivenTime, Limits, common_limits, parse_limits }
 import ./options { Build, Options, Plan, Read, Replay }
 import ./overruns { Missed, require_met }
-import ./planner
+
 import ./report
 import ./rules { has_every_asset, volume_size }
 import ./traces { Traces, parse_trace }
@@ -69,7 +70,7 @@ fn plan(sizes: cli.File, trace_files: [cli.File], how: Plan, options: Options) {
   catalog = read_sizes(sizes)
   game = Game(catalog, read_traces(trace_files, catalog), options.disc(how.disc.bytes))
   limits = read_limits(game, how.limit, how.limits)
-  layout = planner.plan(game)
+  layout = plan_within(game, limits)
   if how.list {
     io.write_stdout(report.listing(game.catalog, layout))
   } else {
@@ -92,7 +93,7 @@ fn build(assets: cli.File, trace_files: [cli.File], how: Build, options: Options
   // What it writes is the plan, and fits the disc that the command line gave.
   claim if succeeds { builder.write_volume returned _ }
   claim before builder.write_volume(_, catalog, layout, _) {
-    any planner.plan(game) returned planned {
+    any plan_within(game, _) returned planned {
       identical(game.catalog, catalog) and planned.order == layout.order
     }
   }
@@ -117,7 +118,7 @@ fn build(assets: cli.File, trace_files: [cli.File], how: Build, options: Options
   catalog = builder.list_assets(folder)
   game = Game(catalog, read_traces(trace_files, catalog), options.disc(how.disc.bytes))
   limits = read_limits(game, how.limit, how.limits)
-  layout = planner.plan(game)
+  layout = plan_within(game, limits)
   require_met(game, limits, layout) catch missed {
     print_report(game, limits, layout)
     fail missed

@@ -375,6 +375,42 @@ fn missed(stdout: Str, complaints: [Str]) -> CommandResult {
   }
 }
 
+test "the longest name gives a trace its limit, and the duplicates follow" with scenarios {
+  with_letters("a b c d", [], () => {
+    write_file("lv/t1", "a\nc\n")
+    write_file("lv/t2", "d\na\nb\n")
+    write_file("limits", "103ms lv/t2\r\n\r\n2ms lv/\r\n")
+    expected = """
+      4 assets and 1 duplicate take 6 of the disc's 6 sectors.
+
+      level  alphabetical  seeks  planned  seeks  saved    limit  over
+      lv/t1       0.102 s      1  0.002 s      0  98.0%  0.002 s     -
+      lv/t2       0.203 s      2  0.103 s      1  49.3%  0.103 s     -
+      total       0.305 s      3  0.105 s      1  65.6%        -     -
+
+      """
+    options = "--disc 12K --travel 0 --speed 2048000 --limit 1ms --limits limits"
+    expect run_command("plan sizes lv/t1 lv/t2 {options}") == CommandResult { stdout: expected }
+  })
+}
+
+test "the total may be longer than the packs', to meet a limit" with scenarios {
+  with_letters("a b c d", ["a c", "d a b"], () => {
+    write_file("limits", "50ms t2\n")
+    expected = """
+      4 assets and 0 duplicates take 5 of the disc's 6 sectors.
+
+      level  alphabetical  seeks  planned  seeks   saved    limit  over
+      t1          0.103 s      1  0.203 s      2  -96.8%        -     -
+      t2          0.205 s      2  0.005 s      0   97.6%  0.050 s     -
+      total       0.308 s      3  0.208 s      2   32.4%        -     -
+
+      """
+    expect run_command("plan sizes t1 t2 --disc 12K --limits limits")
+      == CommandResult { stdout: expected }
+  })
+}
+
 test "a limit is missed if meeting it would be slower than alphabetical order" with scenarios {
   with_letters("a b c", ["a b c", "a b c", "c b a"], () => {
     write_file("limits", "50ms t3\n")
@@ -464,6 +500,25 @@ test "a mistake in the limits names their file and line" with scenarios {
   })
 }
 
+test "a build meets its limits, and so does a replay of its volume" with scenarios {
+  with_town(() => {
+    times = """
+      level       alphabetical  seeks  planned  seeks  saved    limit  over
+      town/take1       0.203 s      2  0.103 s      1  49.2%  0.150 s     -
+      town/take2       0.203 s      2  0.103 s      1  49.2%  0.150 s     -
+      cave             0.203 s      2  0.003 s      0  98.4%  0.050 s     -
+      total            0.610 s      6  0.210 s      2  65.6%        -     -
+
+      """
+    summary = "3 assets and 1 duplicate take 5 of the disc's 5 sectors.\n"
+    options = "--limit 50ms --limits limits"
+    expect run_command("{build_town} {options} -o game.vol")
+      == CommandResult { stdout: "{summary}\n{times}" }
+    expect run_command("replay game.vol town/take1 town/take2 cave {options}")
+      == CommandResult { stdout: times }
+  })
+}
+
 test "a build that misses a limit writes no volume" with scenarios {
   with_town(() => {
     expected = """
@@ -502,7 +557,7 @@ test "a volume can't replace the file of limits" with scenarios {
 
 test "replay judges the volume as it is" with scenarios {
   with_town(() => {
-    expect run_command("build assets cave town/take1 --disc 10K -o game.vol").exit_code == 0
+    expect run_command("{build_town} --limit 50ms --limits limits -o game.vol").exit_code == 0
     expected = """
       level       alphabetical  seeks  planned  seeks  saved    limit     over
       town/take1       0.203 s      2  0.103 s      1  49.2%  0.150 s        -

@@ -1,7 +1,7 @@
 // Small generated games, and a slow model of the disc that shares no logic with the program.
 import random
 import ./catalog { Asset, Catalog }
-import ./disc { Disc }
+import ./disc { Disc, Nanoseconds }
 import ./game { Game }
 import ./traces { Traces }
 
@@ -39,11 +39,13 @@ pub fn model_sectors(game: Game, asset: u32) -> Int {
   if bytes == 0 { 1 } else { (bytes + 2047) / 2048 }
 }
 
+pub fn model_time(game: Game, order: [u32]) -> Int { model_level_times(game, order).sum() }
+
 // Looks through the whole disc for each read.
-pub fn model_time(game: Game, order: [u32]) -> Int {
-  var time = 0
+pub fn model_level_times(game: Game, order: [u32]) -> List<Int> {
+  var times = List<Int>()
   for level in game.traces.levels {
-    var head = 0
+    var head = 0, time = 0
     for wanted in game.traces.reads[level.start..level.end] {
       var start = 0, best = -1_000_000_000
       for asset in order {
@@ -58,9 +60,21 @@ pub fn model_time(game: Game, order: [u32]) -> Int {
       time += game.disc.transfer * model_sectors(game, wanted)
       head = best + model_sectors(game, wanted)
     }
+
+    times.push(time)
   }
 
-  time
+  times
+}
+
+// The sum of the levels' overruns.
+pub fn model_overrun(game: Game, limits: [Nanoseconds?], order: [u32]) -> Int {
+  var sum = 0
+  for number, time in model_level_times(game, order) {
+    if limits[number] is some(limit) { sum += max(time - limit, 0) }
+  }
+
+  sum
 }
 
 // How much longer the traces take without one copy, or none if its asset has no other.
@@ -68,6 +82,21 @@ pub fn model_worth(game: Game, order: [u32], slot: Int) -> Int? {
   var without = copy order
   asset = without.remove(slot)
   if without.has(asset) { model_time(game, without) - model_time(game, order) } else { none }
+}
+
+pub fn model_volume_sectors(game: Game, order: [u32]) -> Int {
+  directory = 28 + game.catalog.assets.sum(asset => 12 + asset.name.size) + 4 * order.size
+  (directory + 2047) / 2048 + order.sum(asset => model_sectors(game, asset))
+}
+
+pub fn plain_order(game: Game) -> List<u32> {
+  List.filled_by(game.catalog.assets.size, asset => u32(asset))
+}
+
+// The same game, on a disc with this many sectors to spare.
+pub fn with_spare(roomy: Game, spare: Int) -> Game {
+  disc = Disc { ..roomy.disc, sectors: model_volume_sectors(roomy, plain_order(roomy)) + spare }
+  Game(roomy.catalog, roomy.traces, disc)
 }
 
 // The layout with a pack for each level.

@@ -48,7 +48,7 @@ pub fn best_offers(game: Game, layout: Layout, price: Int) -> List<Offer> {
 }
 
 // Whether this many copies, which take these sectors, fit on the disc with their directory.
-fn has_room(game: Game, copies: Size, sectors: Int) -> Bool {
+pub fn has_room(game: Game, copies: Size, sectors: Int) -> Bool {
   directory.size_in_sectors(game.catalog, copies) + sectors <= game.disc.sectors
 }
 

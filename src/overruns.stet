@@ -33,3 +33,8 @@ pub fn require_met(game: Game, limits: Limits, layout: Layout) {
 fn time_with_no_seeks(game: Game, level: Level) -> Int {
   game.disc.transfer * game.reads_of(level).sum(asset => Int(game.catalog.assets[asset].sectors()))
 }
+
+pub fn is_met(game: Game, limits: Limits, layout: Layout) -> Bool {
+  require_met(game, limits, layout) catch _ { return false }
+  true
+}

@@ -31,7 +31,7 @@ DoesNotFit is Shown {
 }
 
 // A layout with its total load time.
-type Timed { layout: Layout, time: Int }
+pub data Timed { layout: Layout, time: Int }
 
 // Whether the layout has every asset, and fits on the disc.
 fn is_allowed(game: Game, layout: Layout) -> Bool {
@@ -39,7 +39,7 @@ fn is_allowed(game: Game, layout: Layout) -> Bool {
     and volume_sectors(game.catalog, layout.order) <= game.disc.sectors
 }
 
-spec fn is_sound(game: Game, timed: Timed) -> Bool {
+pub spec fn is_sound(game: Game, timed: Timed) -> Bool {
   has_every_asset(game.catalog, timed.layout.order)
     and volume_size(game.catalog, timed.layout.order) <= game.disc.sectors
     and timed.layout.is_of(game.catalog)
@@ -47,7 +47,7 @@ spec fn is_sound(game: Game, timed: Timed) -> Bool {
 }
 
 // Every proposal comes through here, so a mistake in one of the stages can't reach the disc.
-fn timed(game: Game, take layout: Layout) -> Timed {
+pub fn timed(game: Game, take layout: Layout) -> Timed {
   require is_allowed(game, layout)
 
   time = load_time(game, layout)
@@ -159,7 +159,7 @@ fn drop_useless_copies(game: Game, edit best: Timed) -> Bool {
 
 // The same, and in far fewer passes on a layout of packs. The chains don't use it, since the order
 // in which copies go changes the total, and some games would get slower.
-fn sweep_useless_copies(game: Game, edit best: Timed) -> Bool {
+pub fn sweep_useless_copies(game: Game, edit best: Timed) -> Bool {
   proved require is_sound(game, best)
   claim is_sound(game, best) and best.time <= old best.time
   claim result or has_no_waste(game, best.layout.order)

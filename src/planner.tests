@@ -2,7 +2,8 @@ import random
 import ./catalog { parse_sizes }
 import ./disc { Disc, Sectors }
 import ./model {
-  Loop, Sample, busy_sample, model_packs, model_sectors, model_time, model_worth, wide_game,
+  Loop, Sample, busy_sample, model_packs, model_sectors, model_time, model_volume_sectors,
+  model_worth, plain_order, wide_game, with_spare,
 }
 import ./replay { load_level, load_time }
 import ./traces { Traces, parse_trace }
@@ -90,21 +91,6 @@ test "a copy's entry in the directory has to fit too" {
 
 test "a run that's too long for the disc doesn't hide a shorter one that fits" {
   expect planned_names(game_of("1 a", ["a a a"], 3)) == "a a"
-}
-
-fn model_volume_sectors(game: Game, order: [u32]) -> Int {
-  directory = 28 + game.catalog.assets.sum(asset => 12 + asset.name.size) + 4 * order.size
-  (directory + 2047) / 2048 + order.sum(asset => model_sectors(game, asset))
-}
-
-fn plain_order(game: Game) -> List<u32> {
-  List.filled_by(game.catalog.assets.size, asset => u32(asset))
-}
-
-// The same game, on a disc with this many sectors to spare.
-fn with_spare(roomy: Game, spare: Int) -> Game {
-  disc = Disc { ..roomy.disc, sectors: model_volume_sectors(roomy, plain_order(roomy)) + spare }
-  Game(roomy.catalog, roomy.traces, disc)
 }
 
 test "a repeated stretch is copied as many times as there's room for" (level: Loop, spare: u8) {

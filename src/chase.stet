@@ -1,0 +1,115 @@
+// Chooses the layout when levels have limits. It starts from the plan that has none, and a replay
+// of the traces decides whether each proposal is better.
+import parallel
+import random
+import ./changes { Changes }
+import ./game { Game }
+import ./layout { Layout, alphabetical }
+import ./limits { Limits }
+import ./overruns { is_met, overrun }
+import ./planner { sweep_useless_copies, timed }
+import ./replay { load_level, load_time }
+
+// The search counts its work in replays of the traces, since a clock would make the plan vary.
+const search_replays = 1500
+
+// A tiny game gets more of them, until they've covered this many reads and copies.
+const least_search_steps = 1_000_000
+
+// Weighing every duplicate takes about as long as this many replays.
+const replays_per_pass = 8
+
+// This many changes are drawn at once, and the best is tried.
+const batch_size = 8
+
+// Lower is better, and an earlier field outranks a later one. They're all in nanoseconds.
+data Score {
+  excess: Int,   // how much longer the total is than the alphabetical one
+  overrun: Int,  // the sum for all the levels
+  total: Int,
+}
+
+fn Score.rank(self) -> (Int, Int, Int) { (@excess, @overrun, @total) }
+
+// A layout, with each level's load time.
+type Scored { layout: Layout, times: List<Int>, score: Score }
+
+fn Scored.beats(self, other: Scored) -> Bool { @score.rank() < other.score.rank() }
+
+type Chase { game: read Game, limits: read Limits, plain_time: Int }
+
+pub fn plan_within(game: Game, limits: Limits) -> Layout {
+  usual = planner.plan(game)
+  if is_met(game, limits, usual) { return usual }
+
+  chase = Chase { game, limits, plain_time: load_time(game, alphabetical(game.catalog)) }
+  var best = chase.scored(usual)
+  chase.search(edit best)
+  best.layout
+}
+
+fn Chase.scored(self, take layout: Layout) -> Scored {
+  var times = List<Int>(), over = 0, total = 0
+  for number, level in @game.traces.levels {
+    time = load_level(layout, @game.reads_of(level)).time(@game.disc)
+    times.push(time)
+    over += overrun(time, @limits.times[number])
+    total += time
+  }
+
+  Scored {
+    layout,
+    times,
+    score: Score { excess: max(total - @plain_time, 0), overrun: over, total },
+  }
+}
+
+// Drops a proposal's wasted copies, even those that a level needs to meet its limit. Also returns
+// how many replays that was worth.
+fn Chase.settled(self, take layout: Layout) -> (Scored, Int) {
+  var cleared = timed(@game, layout), passes = 1
+  while sweep_useless_copies(@game, edit cleared) { passes += 1 }
+  (@scored(cleared.layout), passes * replays_per_pass)
+}
+
+// Tries one change at a time, and goes on from each that helps. If none has for long, which only
+// happens in a small game, it takes one that doesn't, since some gains need two changes.
+fn Chase.search(self, edit best: Scored) {
+  size = @game.traces.reads.size + best.layout.order.size
+  var replays_left = max(search_replays, least_search_steps / (size + 50))
+  var rng = random.new(0), current = copy best, changes = @changes_to(best), failures = 0
+  while replays_left > 0 {
+    is_stuck = failures > 4 * size
+    count = if is_stuck { 1 } else { batch_size }
+    replays_left -= count
+    failures += count
+    trial = @best_draw(changes, current.layout, count, rng.next()) else continue
+    if not is_stuck and not trial.beats(current) { continue }
+
+    (next, replays) = @settled(trial.layout)
+    replays_left -= replays
+    if not is_stuck and not next.beats(current) { continue }
+
+    if next.beats(best) { best = next }
+    (current, changes, failures) = (next, @changes_to(next), 0)
+    replays_left -= replays_per_pass
+  }
+}
+
+fn Chase.changes_to(self, scored: Scored) -> Changes {
+  slacks = List.filled_by(scored.times.size, number => {
+    (@limits.times[number] else Int.max_value()) - scored.times[number]
+  })
+
+  Changes(@game, scored.layout, slacks)
+}
+
+fn Chase.best_draw(self, changes: Changes, layout: Layout, count: Int, seed: u64) -> Scored? {
+  trials = parallel.filled_by(count, index => {
+    var rng = random.stream(seed, index)
+    order = changes.draw(@game, layout, edit rng) else return none
+    @scored(Layout(@game.catalog, order))
+  })
+
+  trials.filter_map(trial => trial).min_by(trial => trial.score.rank())
+}
