@@ -3,15 +3,19 @@
 import parallel
 import random
 import ./changes { Changes }
-import ./game { Game }
+import ./game { Game, TooSlow }
 import ./layout { Layout, alphabetical }
 import ./limits { Limits }
 import ./overruns { is_met, overrun }
 import ./planner { sweep_useless_copies, timed }
 import ./replay { load_level, load_time }
+import ./traces { Level, Traces }
+
+// The games that are planned with repeated traces have this many times the reads, between them.
+const favored_reads = 7
 
 // The search counts its work in replays of the traces, since a clock would make the plan vary.
-const search_replays = 1500
+const search_replays = 1000
 
 // A tiny game gets more of them, until they've covered this many reads and copies.
 const least_search_steps = 1_000_000
@@ -44,6 +48,7 @@ pub fn plan_within(game: Game, limits: Limits) -> Layout {
 
   chase = Chase { game, limits, plain_time: load_time(game, alphabetical(game.catalog)) }
   var best = chase.scored(usual)
+  chase.favor_late_levels(edit best)
   chase.search(edit best)
   best.layout
 }
@@ -70,6 +75,48 @@ fn Chase.settled(self, take layout: Layout) -> (Scored, Int) {
   var cleared = timed(@game, layout), passes = 1
   while sweep_useless_copies(@game, edit cleared) { passes += 1 }
   (@scored(cleared.layout), passes * replays_per_pass)
+}
+
+// Does what a user would by hand, which is to name the late levels' traces again and plan afresh,
+// several times over. That can mend thousands of seeks at once, but is too coarse for the last few.
+fn Chase.favor_late_levels(self, edit best: Scored) {
+  levels = @game.traces.levels
+  var late = @late_levels(best)
+
+  // If every level is late, there's none to take the time from.
+  if late.size == levels.size { return }
+
+  // The first trace wins ties, and its pack is under the head.
+  if @planned_for(late + levels) is some(first) and first.beats(best) { best = first }
+
+  var named = copy levels, reads_left = favored_reads * @game.traces.reads.size
+  while best.score.overrun > 0 and late.size < levels.size {
+    named.extend(late)
+    reads_left -= named.sum(level => level.end - level.start)
+    if reads_left < 0 { return }
+
+    next = @planned_for(named) else return
+    late = @late_levels(next)
+    if next.beats(best) { best = next }
+  }
+}
+
+fn Chase.late_levels(self, scored: Scored) -> List<Level> {
+  var late = List<Level>()
+  for number, level in @game.traces.levels {
+    if overrun(scored.times[number], @limits.times[number]) > 0 { late.push(level) }
+  }
+
+  late
+}
+
+// Plans as if these traces had been named. Returns none if the drive is too slow for that many.
+fn Chase.planned_for(self, named: [Level]) -> Scored? {
+  var traces = Traces()
+  for level in named { traces.add(level.name, @game.reads_of(level)) }
+
+  favored = Game(@game.catalog, traces, @game.disc) catch TooSlow(_) { return none }
+  @settled(planner.plan(favored)).0
 }
 
 // Tries one change at a time, and goes on from each that helps. If none has for long, which only

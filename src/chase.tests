@@ -113,3 +113,22 @@ test "in a tiny game, it nearly always does as well as trying every layout" {
 
   expect tried > 300 and misses <= 2
 }
+
+test "it does as well as naming the slowest trace again" {
+  set_time_limit(120s)
+  for seed in 0..20 {
+    var rng = random.new(seed)
+    game = with_spare(wide_game(edit rng), rng.below(40))
+    times = model_level_times(game, planner.plan(game).order)
+    slowest = times.find_max_by(time => time) else panic("it has levels")
+
+    var traces = copy game.traces
+    traces.add("again", game.reads_of(game.traces.levels[slowest]))
+    by_hand = planner.plan(Game(game.catalog, traces, game.disc)).order
+    if not keeps_the_rules(game, by_hand) { continue }
+
+    var limits = Limits { times: List.filled(times.size, none), are_given: true }
+    limits.times[slowest] = model_level_times(game, by_hand)[slowest]
+    expect model_overrun(game, limits.times, plan_within(game, limits).order) == 0
+  }
+}
