@@ -104,13 +104,12 @@ fn Changes.straighten(self, game: Game, seek: Seek, edit rng: Rng) -> Change {
     while end < level.end and not @route.is_seek(end) { end += 1 }
   }
 
-  // An old copy goes if nothing else opens it. Taking the shared ones too costs their other readers
-  // time, but needs no space.
-  takes_all = rng.below(2) == 0
+  // An old copy goes if few enough other reads open it. That costs them time, but frees its space.
+  most_others = [0, 0, 1, Int.max_value()][rng.below(4)]
   var opens = copy @opens, is_gone = List.filled(opens.size, false)
   for slot in @route.slots[first..end] {
     opens[slot] -= 1
-    is_gone[slot] = takes_all or opens[slot] == 0
+    is_gone[slot] = opens[slot] <= most_others
   }
 
   at = if end < level.end and rng.below(4) == 0 { @route.slots[end] } else { @route.heads[first] }
@@ -131,7 +130,7 @@ fn Changes.make_room(self, game: Game, layout: Layout, edit change: Change, edit
     if has_room(game, copies, sectors) { break }
 
     // Some are passed over, so that one poor choice isn't made in every draw.
-    if change.is_gone[slot] or rng.below(2) == 0 { continue }
+    if change.is_gone[slot] or rng.below(4) == 0 { continue }
     others = layout.slots_of(layout.order[slot])
     if others.all(other => other == slot or change.is_gone[other]) { continue }
 

@@ -3,16 +3,18 @@
 import parallel
 import random
 import ./changes { Changes }
+import ./directory { volume_sectors }
 import ./game { Game, TooSlow }
 import ./layout { Layout, alphabetical }
 import ./limits { Limits }
-import ./overruns { is_met, overrun }
-import ./planner { sweep_useless_copies, timed }
+import ./overruns { is_met, overrun, time_with_no_seeks }
+import ./planner { spend_spare_space, sweep_useless_copies, timed }
 import ./replay { load_level, load_time }
+import ./straight { Allowance, straight_order }
 import ./traces { Level, Traces }
 
 // The games that are planned with repeated traces have this many times the reads, between them.
-const favored_reads = 7
+const favored_reads = 6
 
 // The search counts its work in replays of the traces, since a clock would make the plan vary.
 const search_replays = 1000
@@ -48,7 +50,9 @@ pub fn plan_within(game: Game, limits: Limits) -> Layout {
 
   chase = Chase { game, limits, plain_time: load_time(game, alphabetical(game.catalog)) }
   var best = chase.scored(usual)
-  chase.favor_late_levels(edit best)
+  late = chase.late_levels(best)
+  if chase.straightened(best) is some(straight) and straight.beats(best) { best = straight }
+  chase.favor_late_levels(late, edit best)
   chase.search(edit best)
   best.layout
 }
@@ -79,9 +83,8 @@ fn Chase.settled(self, take layout: Layout) -> (Scored, Int) {
 
 // Does what a user would by hand, which is to name the late levels' traces again and plan afresh,
 // several times over. That can mend thousands of seeks at once, but is too coarse for the last few.
-fn Chase.favor_late_levels(self, edit best: Scored) {
+fn Chase.favor_late_levels(self, take late: List<Level>, edit best: Scored) {
   levels = @game.traces.levels
-  var late = @late_levels(best)
 
   // If every level is late, there's none to take the time from.
   if late.size == levels.size { return }
@@ -110,13 +113,36 @@ fn Chase.late_levels(self, scored: Scored) -> List<Level> {
   late
 }
 
-// Plans as if these traces had been named. Returns none if the drive is too slow for that many.
+// Lays the late levels out first, and spends the space that's left as if their traces had been
+// named three times, so that new copies keep out of their way. Returns none if they don't fit.
+fn Chase.straightened(self, scored: Scored) -> Scored? {
+  var allowances = List<Allowance>()
+  for number, level in @game.traces.levels {
+    limit = @limits.times[number] else continue
+    if scored.times[number] <= limit { continue }
+    allowances.push(Allowance { level, seek_time: limit - time_with_no_seeks(@game, level) })
+  }
+
+  order = straight_order(@game, allowances)
+  if volume_sectors(@game.catalog, order) > @game.disc.sectors { return none }
+
+  late = allowances.map(allowance => allowance.level)
+  favored = try @game_of(@game.traces.levels + late + late)
+  var filled = timed(favored, Layout(favored.catalog, order))
+  spend_spare_space(favored, edit filled)
+  @settled(filled.layout).0
+}
+
 fn Chase.planned_for(self, named: [Level]) -> Scored? {
+  @settled(planner.plan(try @game_of(named))).0
+}
+
+// The game as if these traces had been named. Returns none if the drive is too slow for that many.
+fn Chase.game_of(self, named: [Level]) -> Game? {
   var traces = Traces()
   for level in named { traces.add(level.name, @game.reads_of(level)) }
 
-  favored = Game(@game.catalog, traces, @game.disc) catch TooSlow(_) { return none }
-  @settled(planner.plan(favored)).0
+  Game(@game.catalog, traces, @game.disc) catch TooSlow(_) { return none }
 }
 
 // Tries one change at a time, and goes on from each that helps. If none has for long, which only

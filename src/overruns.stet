@@ -30,7 +30,7 @@ pub fn require_met(game: Game, limits: Limits, layout: Layout) {
   if not misses.is_empty() { fail Missed { misses } }
 }
 
-fn time_with_no_seeks(game: Game, level: Level) -> Int {
+pub fn time_with_no_seeks(game: Game, level: Level) -> Int {
   game.disc.transfer * game.reads_of(level).sum(asset => Int(game.catalog.assets[asset].sectors()))
 }
 

@@ -75,15 +75,28 @@ pub fn plan(game: Game) -> Layout {
   if needed > game.disc.sectors { fail DoesNotFit { needed, available: game.disc.sectors } }
 
   var best = timed(game, plain)
-  spec plain_time = best.time
   chained = timed(game, Layout(game.catalog, chained_order(game.traces, game.catalog.assets.size)))
   if chained.time <= best.time { best = chained }
+
+  spend_spare_space(game, edit best)
+
+  // Dropping one copy can make another useless.
+  while drop_useless_copies(game, edit best) { drop_idle_copies(game, edit best) }
+
+  try_packs(game, edit best)
+  best.layout
+}
+
+// Adds duplicates that lower the total. Later ones may leave earlier ones useless.
+pub fn spend_spare_space(game: Game, edit best: Timed) {
+  proved require is_sound(game, best)
+  claim is_sound(game, best) and best.time <= old best.time
 
   // Space is sold as in a falling auction, so that the best uses of it come first. The price is in
   // nanoseconds saved for each sector.
   var price = game.disc.seek_time(best.layout.sectors())
   loop {
-    invariant is_sound(game, best) and best.time <= plain_time
+    invariant is_sound(game, best) and best.time <= old best.time
 
     before = best.time
     add_duplicates(game, edit best, price)
@@ -97,12 +110,6 @@ pub fn plan(game: Game) -> Layout {
     if has_stalled and price == 0 { break }
     price /= if has_stalled { 8 } else { 2 }
   }
-
-  // Dropping one copy can make another useless.
-  while drop_useless_copies(game, edit best) { drop_idle_copies(game, edit best) }
-
-  try_packs(game, edit best)
-  best.layout
 }
 
 // Takes a pack for each level, less the waste, if that fits and is faster. It's weighed against the

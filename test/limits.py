@@ -64,6 +64,11 @@ def plan(disc, *options):
     return int(rows[0][0]), [row[3] for row in rows], seconds
 
 
+def write_limits(limits):
+    with open("limits", "w") as file:
+        file.writelines(f"{limit // 1000}us {TRACES[at]}\n" for at, limit in limits.items())
+
+
 def check(rng, sectors, levels):
     """Returns how many times as long each plan with limits took as the one without."""
     with open("sizes", "w") as file:
@@ -86,8 +91,7 @@ def check(rng, sectors, levels):
 
     ratios = []
     for limits in cases:
-        with open("limits", "w") as file:
-            file.writelines(f"{limit // 1000}us {TRACES[at]}\n" for at, limit in limits.items())
+        write_limits(limits)
         first_sector, order, seconds = plan(disc, "--limits=limits")
         times = level_times(sectors, levels, order)
         assert all(times[number] <= limit for number, limit in limits.items())
@@ -97,6 +101,12 @@ def check(rng, sectors, levels):
         ratios.append(seconds / usual_seconds)
 
     assert plan(disc, "--limits=limits")[1] == order, "the same inputs gave another layout"
+
+    # Four levels at once need most of the spare space, so the total isn't held to 4% here.
+    limits = {number: with_no_seeks[number] + SECOND // 2 for number in range(4, 20, 4)}
+    write_limits(limits)
+    times = level_times(sectors, levels, plan(disc, "--limits=limits")[1])
+    assert all(times[number] <= limit for number, limit in limits.items())
     return ratios
 
 
