@@ -8,7 +8,8 @@ import ./game { Game, TooSlow }
 import ./layout { Layout, alphabetical }
 import ./limits { Limits }
 import ./overruns { is_met, overrun, time_with_no_seeks }
-import ./planner { spend_spare_space, sweep_useless_copies, timed }
+import ./packs { packed_order }
+import ./planner { draft, spend_spare_space, sweep_useless_copies, timed }
 import ./replay { load_level, load_time }
 import ./straight { Allowance, straight_order }
 import ./traces { Level, Traces }
@@ -21,9 +22,6 @@ const search_replays = 1000
 
 // A tiny game gets more of them, until they've covered this many reads and copies.
 const least_search_steps = 1_000_000
-
-// Weighing every duplicate takes about as long as this many replays.
-const replays_per_pass = 8
 
 // This many changes are drawn at once, and the best is tried.
 const batch_size = 8
@@ -78,7 +76,14 @@ fn Chase.scored(self, take layout: Layout) -> Scored {
 fn Chase.settled(self, take layout: Layout) -> (Scored, Int) {
   var cleared = timed(@game, layout), passes = 1
   while sweep_useless_copies(@game, edit cleared) { passes += 1 }
-  (@scored(cleared.layout), passes * replays_per_pass)
+  replays = passes * @replays_per_pass(cleared.layout)
+  (@scored(cleared.layout), replays)
+}
+
+// Weighing every duplicate takes about as long as this many replays. The more copies each asset
+// has, the longer a level wanders without one of them.
+fn Chase.replays_per_pass(self, layout: Layout) -> Int {
+  7 + layout.order.size / @game.catalog.assets.size
 }
 
 // Does what a user would by hand, which is to name the late levels' traces again and plan afresh,
@@ -89,8 +94,9 @@ fn Chase.favor_late_levels(self, take late: List<Level>, edit best: Scored) {
   // If every level is late, there's none to take the time from.
   if late.size == levels.size { return }
 
-  // The first trace wins ties, and its pack is under the head.
-  if @planned_for(late + levels) is some(first) and first.beats(best) { best = first }
+  // The first trace's pack is under the head, and its links win ties.
+  if @packed_for(late + levels) is some(packed) and packed.beats(best) { best = packed }
+  if @drafted_for(late + levels) is some(first) and first.beats(best) { best = first }
 
   var named = copy levels, reads_left = favored_reads * @game.traces.reads.size
   while best.score.overrun > 0 and late.size < levels.size {
@@ -98,7 +104,7 @@ fn Chase.favor_late_levels(self, take late: List<Level>, edit best: Scored) {
     reads_left -= named.sum(level => level.end - level.start)
     if reads_left < 0 { return }
 
-    next = @planned_for(named) else return
+    next = @drafted_for(named) else return
     late = @late_levels(next)
     if next.beats(best) { best = next }
   }
@@ -133,8 +139,17 @@ fn Chase.straightened(self, scored: Scored) -> Scored? {
   @settled(filled.layout).0
 }
 
-fn Chase.planned_for(self, named: [Level]) -> Scored? {
-  @settled(planner.plan(try @game_of(named))).0
+// One pack for each of these levels, where it's first named. Returns none if they don't fit.
+fn Chase.packed_for(self, named: [Level]) -> Scored? {
+  order = packed_order(try @game_of(Set.of(named).keys()))
+  if volume_sectors(@game.catalog, order) > @game.disc.sectors { return none }
+  @settled(Layout(@game.catalog, order)).0
+}
+
+// A whole plan would first drop the copies that are wasted on the repeated traces, which can take
+// hundreds of passes.
+fn Chase.drafted_for(self, named: [Level]) -> Scored? {
+  @settled(draft(try @game_of(named)).layout).0
 }
 
 // The game as if these traces had been named. Returns none if the drive is too slow for that many.
@@ -165,7 +180,7 @@ fn Chase.search(self, edit best: Scored) {
 
     if next.beats(best) { best = next }
     (current, changes, failures) = (next, @changes_to(next), 0)
-    replays_left -= replays_per_pass
+    replays_left -= @replays_per_pass(current.layout)
   }
 }
 

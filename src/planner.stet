@@ -70,6 +70,23 @@ pub fn plan(game: Game) -> Layout {
 
   claim if succeeds { has_no_waste(game, result.order) }
 
+  var best = draft(game)
+
+  // Dropping one copy can make another useless.
+  while drop_useless_copies(game, edit best) { drop_idle_copies(game, edit best) }
+
+  try_packs(game, edit best)
+  best.layout
+}
+
+// The chains with their duplicates, some of which may be wasted.
+pub fn draft(game: Game) -> Timed {
+  claim fails == (volume_size(game.catalog, alphabetical_order(game.catalog)) > game.disc.sectors)
+  claim if succeeds { is_sound(game, result) }
+  claim if succeeds {
+    result.time <= total_time(game, alphabetical_order(game.catalog))
+  }
+
   plain = alphabetical(game.catalog)
   needed = volume_sectors(game.catalog, plain.order)
   if needed > game.disc.sectors { fail DoesNotFit { needed, available: game.disc.sectors } }
@@ -79,12 +96,7 @@ pub fn plan(game: Game) -> Layout {
   if chained.time <= best.time { best = chained }
 
   spend_spare_space(game, edit best)
-
-  // Dropping one copy can make another useless.
-  while drop_useless_copies(game, edit best) { drop_idle_copies(game, edit best) }
-
-  try_packs(game, edit best)
-  best.layout
+  best
 }
 
 // Adds duplicates that lower the total. Later ones may leave earlier ones useless.

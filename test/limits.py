@@ -53,15 +53,24 @@ def level_times(sectors, levels, order):
     return times
 
 
-def plan(disc, *options):
+def plan(disc, *options, exit_code=0):
     """Returns the first copy's sector, the names in their order, and the processor time it took."""
     command = [os.environ["PROGRAM"], "plan", "sizes", *TRACES, "--list", f"--disc={disc * 2048}"]
     before = resource.getrusage(resource.RUSAGE_CHILDREN)
-    listing = subprocess.run([*command, *options], check=True, stdout=subprocess.PIPE, text=True)
+    listing = subprocess.run([*command, *options], capture_output=True, text=True)
+    assert listing.returncode == exit_code, listing.stderr
     after = resource.getrusage(resource.RUSAGE_CHILDREN)
     rows = [line.split() for line in listing.stdout.splitlines()[1:]]
     seconds = after.ru_utime + after.ru_stime - before.ru_utime - before.ru_stime
     return int(rows[0][0]), [row[3] for row in rows], seconds
+
+
+def write_game(sectors, levels):
+    with open("sizes", "w") as file:
+        file.writelines(f"{size * 2048} {name}\n" for name, size in sectors.items())
+    for trace, level in zip(TRACES, levels):
+        with open(trace, "w") as file:
+            file.write("\n".join(level))
 
 
 def write_limits(limits):
@@ -71,12 +80,7 @@ def write_limits(limits):
 
 def check(rng, sectors, levels):
     """Returns how many times as long each plan with limits took as the one without."""
-    with open("sizes", "w") as file:
-        file.writelines(f"{size * 2048} {name}\n" for name, size in sectors.items())
-    for trace, level in zip(TRACES, levels):
-        with open(trace, "w") as file:
-            file.write("\n".join(level))
-
+    write_game(sectors, levels)
     disc = sum(sectors.values()) * 11 // 10
     _, usual_order, usual_seconds = plan(disc)
     usual = level_times(sectors, levels, usual_order)
@@ -117,4 +121,14 @@ for seed, (spread, has_repeats) in enumerate(itertools.product([0, 0.6, 1.2], [F
 assert len(ratios) == 24, "a game had no common limit to try"
 
 # One run takes too little time to measure well, so this goes by their average.
+assert sum(ratios) / len(ratios) <= 30, ratios
+
+# Where levels read the same assets over and over, wasted copies take many passes to drop.
+ratios = []
+for seed in [1, 2, 3]:
+    rng = random.Random(seed)
+    sectors = {f"a{number}": 10 for number in range(300)}
+    write_game(sectors, [rng.choices(list(sectors), k=1000) for _ in range(10)] + [[]] * 10)
+    write_limits(dict.fromkeys(range(1, 10), SECOND))
+    ratios.append(plan(358_400, "--limits=limits", exit_code=3)[2] / plan(358_400)[2])
 assert sum(ratios) / len(ratios) <= 30, ratios
