@@ -12,9 +12,8 @@ import ./layout { Layout }
 import ./limits { GivenTime, Limits, common_limits, parse_limits }
 import ./options { Build, Options, Plan, Read, Replay }
 import ./overruns { Missed, require_met }
-
 import ./report
-import ./rules { has_every_asset, volume_size }
+import ./rules { has_every_asset, meets_limits, volume_size }
 import ./traces { Traces, parse_trace }
 import ./volume { Fault, Volume }
 
@@ -67,6 +66,13 @@ fn open_volume(file: cli.File) -> Volume {
 }
 
 fn plan(sizes: cli.File, trace_files: [cli.File], how: Plan, options: Options) {
+  // It succeeds only if its plan meets the limits that it read.
+  claim if succeeds {
+    any read_limits(game, _, _) returned limits {
+      any plan_within(_, _) returned layout { meets_limits(game, limits, layout.order) }
+    }
+  }
+
   catalog = read_sizes(sizes)
   game = Game(catalog, read_traces(trace_files, catalog), options.disc(how.disc.bytes))
   limits = read_limits(game, how.limit, how.limits)
@@ -101,6 +107,14 @@ fn build(assets: cli.File, trace_files: [cli.File], how: Build, options: Options
   claim before builder.write_volume(_, catalog, layout, _) {
     volume_size(catalog, layout.order) * 2048 <= how.disc.bytes
       and has_every_asset(catalog, layout.order)
+  }
+
+  // It doesn't touch the last volume unless the plan meets the limits that it read.
+  claim plan_within.calls.size <= 1 and read_limits.calls.size <= 1
+  claim before io.save_with(_, _, _) {
+    any read_limits(game, _, _) returned limits {
+      any plan_within(_, _) returned layout { meets_limits(game, limits, layout.order) }
+    }
   }
 
   folder = io.Folder.open_to_read(assets.path())
@@ -143,6 +157,13 @@ fn is_limits_file(path: Path, limits_file: cli.File?) -> Bool {
 }
 
 fn replay(file: cli.File, trace_files: [cli.File], how: Replay, options: Options) {
+  // It succeeds only if the volume meets the limits that it read.
+  claim if succeeds {
+    any read_limits(game, _, _) returned limits {
+      any open_volume(_) returned opened { meets_limits(game, limits, opened.layout.order) }
+    }
+  }
+
   opened = open_volume(file)
   traces = read_traces(trace_files, opened.catalog)
   game = Game(opened.catalog, traces, options.disc(opened.sectors * sector_bytes))

@@ -3,6 +3,7 @@ import ./game { Game }
 import ./layout { Layout }
 import ./limits { Limits }
 import ./replay { load_level }
+import ./rules { is_on_time, meets_limits }
 import ./traces { Level }
 
 // A level that's over its limit. The times are in nanoseconds.
@@ -17,8 +18,14 @@ pub fn overrun(time: Int, limit: Int?) -> Int {
 
 // Fails unless every level loads within its limit.
 pub fn require_met(game: Game, limits: Limits, layout: Layout) {
+  proved require layout.is_of(game.catalog)
+  claim succeeds == meets_limits(game, limits, layout.order)
+
   var misses = List<Miss>()
   for number, level in game.traces.levels {
+    invariant misses.is_empty()
+      == every done in 0..number { is_on_time(game, limits, layout.order, done) }
+
     limit = limits.times[number] else continue
     over = overrun(load_level(layout, game.reads_of(level)).time(game.disc), limit)
     if over == 0 { continue }
@@ -35,6 +42,9 @@ pub fn time_with_no_seeks(game: Game, level: Level) -> Int {
 }
 
 pub fn is_met(game: Game, limits: Limits, layout: Layout) -> Bool {
+  proved require layout.is_of(game.catalog)
+  claim result == meets_limits(game, limits, layout.order)
+
   require_met(game, limits, layout) catch _ { return false }
   true
 }

@@ -3,6 +3,7 @@
 import ./catalog { Catalog }
 import ./disc { Disc }
 import ./game { Game }
+import ./limits { Limits }
 
 // ## Where the copies are
 
@@ -162,4 +163,25 @@ pub spec fn is_wasted(game: Game, order: [u32], slot: Int) -> Bool {
 
 pub spec fn has_no_waste(game: Game, order: [u32]) -> Bool {
   every slot in 0..order.size { not is_wasted(game, order, slot) }
+}
+
+// ## The levels' limits
+
+// The load time of the level with this number, if the copies are in this order.
+pub spec fn time_of_level(game: Game, order: [u32], number: Int) -> Int {
+  level = game.traces.levels.get(number) else return 0
+  reads = game.traces.reads.slice(level.start, level.end) else []
+  row_of(game.catalog, order).level_time(game.disc, reads)
+}
+
+pub spec fn is_on_time(game: Game, limits: Limits, order: [u32], number: Int) -> Bool {
+  if limits.times.get(number) is some(some(limit)) {
+    time_of_level(game, order, number) <= limit
+  } else {
+    true
+  }
+}
+
+pub spec fn meets_limits(game: Game, limits: Limits, order: [u32]) -> Bool {
+  every number in 0..game.traces.levels.size { is_on_time(game, limits, order, number) }
 }
