@@ -11,6 +11,10 @@ import ./overruns { is_met, overrun, time_with_no_seeks }
 import ./packs { packed_order }
 import ./planner { draft, spend_spare_space, sweep_useless_copies, timed }
 import ./replay { load_level, load_time }
+import ./rules {
+  alphabetical_order, has_every_asset, has_no_waste, is_no_worse, meets_limits, overrun_of_level,
+  total_overrun, total_time, volume_size,
+}
 import ./straight { Allowance, straight_order }
 import ./traces { Level, Traces }
 
@@ -42,22 +46,73 @@ fn Scored.beats(self, other: Scored) -> Bool { @score.rank() < other.score.rank(
 
 type Chase { game: read Game, limits: read Limits, plain_time: Int }
 
+// Whether the score is the layout's own, by the disc's rules.
+spec fn Chase.is_exact(self, scored: Scored) -> Bool {
+  scored.score.total == total_time(@game, scored.layout.order)
+    and scored.score.overrun == total_overrun(@game, @limits, scored.layout.order)
+    and scored.score.excess == max(scored.score.total - @plain_time, 0)
+}
+
+// Whether the layout could be the plan, if its score is the best.
+spec fn Chase.is_settled(self, scored: Scored) -> Bool {
+  @is_exact(scored)
+    and scored.layout.is_of(@game.catalog)
+    and has_every_asset(@game.catalog, scored.layout.order)
+    and volume_size(@game.catalog, scored.layout.order) <= @game.disc.sectors
+    and has_no_waste(@game, scored.layout.order)
+}
+
 pub fn plan_within(game: Game, limits: Limits) -> Layout {
+  // These rules outrank the limits.
+  claim if succeeds { result.is_of(game.catalog) }
+  claim if succeeds { volume_size(game.catalog, result.order) <= game.disc.sectors }
+  claim if succeeds { has_every_asset(game.catalog, result.order) }
+  claim if succeeds { has_no_waste(game, result.order) }
+  claim if succeeds {
+    total_time(game, result.order) <= total_time(game, alphabetical_order(game.catalog))
+  }
+
+  // Limits never get a game refused.
+  claim fails == (volume_size(game.catalog, alphabetical_order(game.catalog)) > game.disc.sectors)
+
+  // The usual plan stays if it meets the limits. Any other is less over them, or as much over and
+  // no slower.
+  claim if succeeds {
+    any planner.plan(same_game) returned usual {
+      identical(same_game, game)
+        and (if meets_limits(game, limits, usual.order) { result.order == usual.order })
+        and is_no_worse(game, limits, result.order, usual.order)
+    }
+  }
+
   usual = planner.plan(game)
   if is_met(game, limits, usual) { return usual }
 
   chase = Chase { game, limits, plain_time: load_time(game, alphabetical(game.catalog)) }
   var best = chase.scored(usual)
   late = chase.late_levels(best)
-  if chase.straightened(best) is some(straight) and straight.beats(best) { best = straight }
+  chase.keep_better(edit best, chase.straightened(best))
   chase.favor_late_levels(late, edit best)
   chase.search(edit best)
   best.layout
 }
 
+fn Chase.keep_better(self, edit best: Scored, proposal: Scored?) {
+  proved require @is_settled(best) and if proposal is some(next) { @is_settled(next) }
+  claim @is_settled(best) and not (old best).beats(best)
+
+  if proposal is some(next) and next.beats(best) { best = next }
+}
+
 fn Chase.scored(self, take layout: Layout) -> Scored {
+  proved require layout.is_of(@game.catalog)
+  claim identical(result.layout, old layout) and @is_exact(result)
+
   var times = List<Int>(), over = 0, total = 0
   for number, level in @game.traces.levels {
+    invariant over
+      == range_list(0, number).sum(done => overrun_of_level(@game, @limits, layout.order, done))
+
     time = load_level(layout, @game.reads_of(level)).time(@game.disc)
     times.push(time)
     over += overrun(time, @limits.times[number])
@@ -73,8 +128,10 @@ fn Chase.scored(self, take layout: Layout) -> Scored {
 
 // Drops a proposal's wasted copies, even those that a level needs to meet its limit. Also returns
 // how many replays that was worth.
-fn Chase.settled(self, take layout: Layout) -> (Scored, Int) {
-  var cleared = timed(@game, layout), passes = 1
+fn Chase.settled(self, order: [u32]) -> (Scored, Int) {
+  claim @is_settled(result.0)
+
+  var cleared = timed(@game, Layout(@game.catalog, order)), passes = 1
   while sweep_useless_copies(@game, edit cleared) { passes += 1 }
   replays = passes * @replays_per_pass(cleared.layout)
   (@scored(cleared.layout), replays)
@@ -89,14 +146,20 @@ fn Chase.replays_per_pass(self, layout: Layout) -> Int {
 // Does what a user would by hand, which is to name the late levels' traces again and plan afresh,
 // several times over. That can mend thousands of seeks at once, but is too coarse for the last few.
 fn Chase.favor_late_levels(self, take late: List<Level>, edit best: Scored) {
+  proved require @is_settled(best)
+  claim @is_settled(best) and not (old best).beats(best)
+  claim if fails {
+    volume_size(@game.catalog, alphabetical_order(@game.catalog)) > @game.disc.sectors
+  }
+
   levels = @game.traces.levels
 
   // If every level is late, there's none to take the time from.
   if late.size == levels.size { return }
 
   // The first trace's pack is under the head, and its links win ties.
-  if @packed_for(late + levels) is some(packed) and packed.beats(best) { best = packed }
-  if @drafted_for(late + levels) is some(first) and first.beats(best) { best = first }
+  @keep_better(edit best, @packed_for(late + levels))
+  @keep_better(edit best, @drafted_for(late + levels))
 
   var named = copy levels, reads_left = favored_reads * @game.traces.reads.size
   while best.score.overrun > 0 and late.size < levels.size {
@@ -106,7 +169,7 @@ fn Chase.favor_late_levels(self, take late: List<Level>, edit best: Scored) {
 
     next = @drafted_for(named) else return
     late = @late_levels(next)
-    if next.beats(best) { best = next }
+    @keep_better(edit best, next)
   }
 }
 
@@ -136,20 +199,20 @@ fn Chase.straightened(self, scored: Scored) -> Scored? {
   favored = try @game_of(@game.traces.levels + late + late)
   var filled = timed(favored, Layout(favored.catalog, order))
   spend_spare_space(favored, edit filled)
-  @settled(filled.layout).0
+  @settled(filled.layout.order).0
 }
 
 // One pack for each of these levels, where it's first named. Returns none if they don't fit.
 fn Chase.packed_for(self, named: [Level]) -> Scored? {
   order = packed_order(try @game_of(Set.of(named).keys()))
   if volume_sectors(@game.catalog, order) > @game.disc.sectors { return none }
-  @settled(Layout(@game.catalog, order)).0
+  @settled(order).0
 }
 
 // A whole plan would first drop the copies that are wasted on the repeated traces, which can take
 // hundreds of passes.
 fn Chase.drafted_for(self, named: [Level]) -> Scored? {
-  @settled(draft(try @game_of(named)).layout).0
+  @settled(draft(try @game_of(named)).layout.order).0
 }
 
 // The game as if these traces had been named. Returns none if the drive is too slow for that many.
@@ -163,6 +226,9 @@ fn Chase.game_of(self, named: [Level]) -> Game? {
 // Tries one change at a time, and goes on from each that helps. If none has for long, which only
 // happens in a small game, it takes one that doesn't, since some gains need two changes.
 fn Chase.search(self, edit best: Scored) {
+  proved require @is_settled(best)
+  claim @is_settled(best) and not (old best).beats(best)
+
   size = @game.traces.reads.size + best.layout.order.size
   var replays_left = max(search_replays, least_search_steps / (size + 50))
   var rng = random.new(0), current = copy best, changes = @changes_to(best), failures = 0
@@ -174,17 +240,19 @@ fn Chase.search(self, edit best: Scored) {
     trial = @best_draw(changes, current.layout, count, rng.next()) else continue
     if not is_stuck and not trial.beats(current) { continue }
 
-    (next, replays) = @settled(trial.layout)
+    (next, replays) = @settled(trial.layout.order)
     replays_left -= replays
     if not is_stuck and not next.beats(current) { continue }
 
-    if next.beats(best) { best = next }
+    @keep_better(edit best, next)
     (current, changes, failures) = (next, @changes_to(next), 0)
     replays_left -= @replays_per_pass(current.layout)
   }
 }
 
 fn Chase.changes_to(self, scored: Scored) -> Changes {
+  proved require scored.layout.is_of(@game.catalog)
+
   slacks = List.filled_by(scored.times.size, number => {
     (@limits.times[number] else Int.max_value()) - scored.times[number]
   })

@@ -185,3 +185,19 @@ pub spec fn is_on_time(game: Game, limits: Limits, order: [u32], number: Int) ->
 pub spec fn meets_limits(game: Game, limits: Limits, order: [u32]) -> Bool {
   every number in 0..game.traces.levels.size { is_on_time(game, limits, order, number) }
 }
+
+pub spec fn overrun_of_level(game: Game, limits: Limits, order: [u32], number: Int) -> Int {
+  some(some(limit)) = limits.times.get(number) else return 0
+  max(time_of_level(game, order, number) - limit, 0)
+}
+
+pub spec fn total_overrun(game: Game, limits: Limits, order: [u32]) -> Int {
+  range_list(0, game.traces.levels.size)
+    .sum(number => overrun_of_level(game, limits, order, number))
+}
+
+// Whether this order is less over the limits than the other, or as much over and no slower.
+pub spec fn is_no_worse(game: Game, limits: Limits, order: [u32], other: [u32]) -> Bool {
+  (own, others) = (total_overrun(game, limits, order), total_overrun(game, limits, other))
+  own < others or (own == others and total_time(game, order) <= total_time(game, other))
+}
