@@ -30,7 +30,7 @@ None.
 - Each trace counts once. To give a level more weight, name its trace more than once. It then counts
   that often in the sum of overruns too, and has that many lines on standard error if it's over.
 - The planner lowers the sum of overruns, and not the number of levels that miss. A level whose
-  limit is impossible is still made as fast as it can be.
+  limit is impossible still counts in that sum, so it can take time from the others.
 - In a limits file, the time ends at the first space, so write `1m30s` and not `1m 30s`. The rest of
   the line is the name, and `./a` isn't `a`.
 - A name in a limits file covers a trace even if a longer name wins for it. Only the first wrong line

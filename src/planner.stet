@@ -176,8 +176,8 @@ fn drop_useless_copies(game: Game, edit best: Timed) -> Bool {
   drop_batch(game, edit best, useless_copies(game, best.layout))
 }
 
-// The same, and in far fewer passes on a layout of packs. The chains don't use it, since the order
-// in which copies go changes the total, and some games would get slower.
+// The same, and in far fewer passes on a layout of packs. `plan` doesn't use it for the chains,
+// since the order in which copies go changes the total, and some games would get slower.
 pub fn sweep_useless_copies(game: Game, edit best: Timed) -> Bool {
   proved require is_sound(game, best)
   claim is_sound(game, best) and best.time <= old best.time

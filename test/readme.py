@@ -1,5 +1,5 @@
 #!/usr/bin/env python3
-"""Runs the commands under README.md's "Trying it", as they're written there."""
+"""Runs the commands under README.md's "Trying it" and "Load-time limits", as they're written."""
 import os
 import re
 import shutil
@@ -8,15 +8,19 @@ import textwrap
 from pathlib import Path
 
 project = Path(__file__).resolve().parent.parent
-section = (project / "README.md").read_text().split("## Trying it")[1].split("\n## ")[0]
-blocks = re.findall(r"^    .*\n(?:\n*    .*\n)*", section, re.MULTILINE)
-planning, report, building = map(textwrap.dedent, blocks)
+
+
+def blocks_under(heading):
+    section = (project / "README.md").read_text().split(f"## {heading}")[1].split("\n## ")[0]
+    return map(textwrap.dedent, re.findall(r"^    .*\n(?:\n*    .*\n)*", section, re.MULTILINE))
 
 
 def run(commands, folder):
     shell = ["sh", "-euc", commands]
     return subprocess.run(shell, cwd=folder, check=True, stdout=subprocess.PIPE, text=True).stdout
 
+
+planning, report, building = blocks_under("Trying it")
 
 # The program is already built, so a copy of it stands in for the first command.
 first, planning = planning.split("\n", 1)
@@ -40,3 +44,7 @@ assert replayed[1:] == [forest, ["total", *forest[1:]]], printed
 assert Path("tmp/sword.wav").read_bytes() == Path("tmp/assets/sounds/sword.wav").read_bytes()
 sectors = int(re.search(r"take (\d+) of", report)[1])
 assert os.path.getsize("tmp/game.vol") == sectors * 2048 <= 8 << 20
+
+limiting, limited_report = blocks_under("Load-time limits")
+printed = run(limiting, "example")
+assert printed == limited_report, printed
