@@ -1,12 +1,16 @@
 # Notes
 
 ## Open questions
-None.
+- What should `--block` do when the zeros would take the volume past the disc's end? That can happen
+  if the disc isn't a whole number of blocks, as 4.7GB isn't of 32K, and the plan nearly fills it.
+  Rule 2 outranks the padding, so for now `plan` and `build` refuse with exit 1, and name the `--disc`
+  that has only the whole blocks. They could plan again for that disc by themselves, but then
+  `--block` would move copies and change load times, and rule 8 would need another exception.
 
 ## Rules that must always hold
 1. Every copy of an asset has the same bytes, and they're the bytes of my file.
-2. The volume is never larger than my disc, counting its directory and padding. That holds when I
-   give its size in GB as it's printed there.
+2. The volume is never larger than my disc, counting its directory and padding, and the zeros that
+   `--block` adds. That holds when I give its size in GB as it's printed there.
 3. Every asset is on the volume, even one that no level reads.
 4. No duplicate is wasted: leaving any one out would make the total load time longer.
 5. My traces never take longer in total than they would with alphabetical placement.
@@ -23,6 +27,10 @@ None.
     that I'd get with no limits meets them all, it's the plan.
 11. Rules 2, 4 and 5 outrank my limits. So a duplicate that would meet a limit, but wouldn't lower
     the total, isn't kept.
+12. A volume that's built with `--block` is a whole number of blocks, and everything after its last
+    copy is zeros.
+13. `list`, `read`, `check` and `replay` give the same answers on a padded volume as on that volume
+    without its padding.
 
 ## Other rules that a user would notice
 - Without limits, only the total is promised. One level may get slower so that others get faster.
@@ -36,6 +44,9 @@ None.
 - A name in a limits file covers a trace even if a longer name wins for it. Only the first wrong line
   is reported. A file with no lines gives no limits, but the table still gains its columns.
 - `list`, `read` and `check` refuse `--limit` and `--limits`.
+- If the padded volume wouldn't fit, no report or list is printed, and the exit code is 1 even if a
+  limit is missed too.
+- The "less than 1M" of zeros that may follow a volume is in bytes, so it's at most 511 sectors.
 - A level starts with the head just after the directory, which is taken to be in memory already.
 - Nothing is cached, so an asset that a level reads twice is read from the disc twice.
 - Alphabetical means by the names' bytes, so `Z` comes before `a`. That layout has no duplicates.
