@@ -10,6 +10,8 @@
 //
 // The copies follow. The directory and each copy are padded with zeros to a whole sector. Since no
 // positions are stored, no directory can describe copies that overlap.
+//
+// Whole sectors of zeros may end the file, less than 1M in all. The directory doesn't record them.
 part proofs/directory
 
 import crc

@@ -573,3 +573,49 @@ test "replay judges the volume as it is" with scenarios {
     expect run_command("{command} --limit 3334us").exit_code == 0
   })
 }
+
+// ## Blocks
+
+// On this drive, a seek across 15 sectors is within the 36 years, but one across 16 isn't.
+const slowest_travel = (1 << 60) / 15 - 100_000_000
+
+const volume_commands: List<Text> = [
+  "list game.vol",
+  "check game.vol",
+  "read game.vol font --head 7",
+  "read game.vol font --head 20",
+  "read game.vol unused",
+  "replay game.vol cave town",
+  "replay game.vol cave town --limit 50ms",
+  "replay game.vol empty --travel {slowest_travel}",
+]
+
+test "zeros that were added by hand change no answer" with scenarios {
+  zeros = List.filled(each(1, 17, 511) * 2048, u8(0))
+  with_volume(good => {
+    write_file("empty", "")
+    expected = volume_commands.map(command => run_command(command))
+    expect expected.map(answer => answer.exit_code) == [0, 0, 0, 0, 0, 0, 3, 0]
+
+    write_file("game.vol", good + zeros)
+    expect volume_commands.map(command => run_command(command)) == expected
+  })
+}
+
+test "every command refuses anything else after the last copy" with scenarios {
+  (size, last, problem) = each(
+    (100, 0, "it has 30820 bytes, but its directory describes 15 sectors"),
+    (1 << 20, 0, "it has 1079296 bytes, but its directory describes 15 sectors"),
+    (
+      4096,
+      1,
+      "it has 34816 bytes, but its directory describes 15 sectors, and the rest isn't all zeros",
+    ),
+  )
+  with_volume(good => {
+    write_file("game.vol", good + List.filled(size - 1, u8(0)) + [u8(last)])
+    for command in volume_commands {
+      expect run_command(command) == refusal("game.vol: {problem}")
+    }
+  })
+}

@@ -9,11 +9,14 @@ import ./rules { copy_in, directory_sectors, disc_sector, has_every_asset, volum
 
 const chunk_bytes = 1 << 20
 
+// The zeros after a volume have to be fewer than this.
+const padding_limit_bytes = 1 << 20
+
 pub type Volume {
   file: io.File,
   pub readonly catalog: Catalog,
   pub readonly layout: Layout,
-  pub readonly sectors: Sectors,
+  pub readonly sectors: Sectors,  // without any sectors of zeros that follow the last copy
 }
   claim @layout.is_of(@catalog) and has_every_asset(@catalog, @layout.order)
   claim @sectors == volume_size(@catalog, @layout.order)
@@ -23,6 +26,7 @@ pub spec fn Volume.name(self) -> Str { @file.name }
 pub type Fault =
   | damaged(Damage)
   | wrong_size(found: Int, sectors: Int)
+  | bad_padding(found: Int, sectors: Int)
   | copies_differ(name: Text, first: Int, second: Int)
 
 Fault is Shown {
@@ -31,6 +35,8 @@ Fault is Shown {
       :damaged(damage) => damage.message
       :wrong_size(found, sectors) =>
         "it has {found} bytes, but its directory describes {sectors} sectors"
+      :bad_padding(found, sectors) =>
+        "{Fault.wrong_size(found, sectors)}, and the rest isn't all zeros"
       :copies_differ(name, first, second) =>
         "the copies of {name} at sectors {first} and {second} differ"
     }
@@ -56,11 +62,8 @@ pub fn open(path: Path) -> Volume {
   file = io.open(path)
   contents = read_directory(file) catch Damage(damage) { fail Fault.damaged(damage) }
 
-  found = file.size()
   sectors = directory.volume_sectors(contents.catalog, contents.order)
-  if sectors > max_sectors or found != sectors * sector_bytes {
-    fail Fault.wrong_size(found, sectors)
-  }
+  check_end(file, sectors)
 
   layout = Layout(contents.catalog, contents.order)
   Volume { file, catalog: contents.catalog, layout, sectors }
@@ -83,6 +86,20 @@ fn read_directory(file: io.File) -> directory.Directory {
   size = directory.declared_size(prefix)
   if size > file.size() { fail Damage.truncated }
   directory.decode(file.read_exact(0, size) else fail Damage.truncated)
+}
+
+// Fails unless the file has this many sectors, and then at most some whole sectors of zeros.
+fn check_end(file: io.File, sectors: Int) {
+  found = file.size()
+  if sectors > max_sectors { fail Fault.wrong_size(found, sectors) }
+
+  end = sectors * sector_bytes
+  if found < end or found - end >= padding_limit_bytes or found % sector_bytes != 0 {
+    fail Fault.wrong_size(found, sectors)
+  }
+
+  padding = file.read_exact(end, found - end) else fail file.error(:changed)
+  if padding.any(byte => byte != 0) { fail Fault.bad_padding(found, sectors) }
 }
 
 // Here sectors are counted from the start of the disc, where the directory is.

@@ -107,8 +107,24 @@ test "a volume that's cut short after it's opened fails to read" {
   expect volume.read(4, _ => {}) fails io.Error { reason: :changed, .. }
 }
 
-test "a volume with bytes after its last copy is refused" {
+test "a volume may be followed by whole sectors of zeros, less than 1M of them" {
   write_duplicates()
-  io.open_to_write("game.vol").resize(9 * 2048 + each(1, 2048))
+  io.open_to_write("game.vol").resize((9 + each(0, 1, 2, 511)) * 2048)
+  expect open("game.vol").sectors == 9
+}
+
+test "a volume of any other size is refused" {
+  write_duplicates()
+  extra = each(-2048, -1, 1, 2047, 2049, (1 << 20) - 1, 1 << 20, (1 << 20) + 2048)
+  io.open_to_write("game.vol").resize(9 * 2048 + extra)
   expect open("game.vol") fails :wrong_size(_, 9)
+}
+
+test "a volume is refused if any byte after its last sector isn't zero" {
+  write_duplicates()
+  extra = each(1, 3, 511) * 2048
+  file = io.open_to_write("game.vol")
+  file.resize(9 * 2048 + extra)
+  file.write_at(9 * 2048 + each(0, extra / 2, extra - 1), [1])
+  expect open("game.vol") fails :bad_padding(_, 9)
 }
