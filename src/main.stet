@@ -3,6 +3,7 @@ import cli
 import file_details
 import io
 import system
+import ./blocks { padded_sectors }
 import ./builder
 import ./catalog { Catalog, parse_sizes }
 import ./chase { plan_within }
@@ -77,10 +78,11 @@ fn plan(sizes: cli.File, trace_files: [cli.File], how: Plan, options: Options) {
   game = Game(catalog, read_traces(trace_files, catalog), options.disc(how.disc.bytes))
   limits = read_limits(game, how.limit, how.limits)
   layout = plan_within(game, limits)
+  sectors = padded_sectors(game, layout, how.block.sectors)
   if how.list {
     io.write_stdout(report.listing(game.catalog, layout))
   } else {
-    print_report(game, limits, layout)
+    print_report(game, limits, layout, sectors)
   }
 
   require_met(game, limits, layout)
@@ -133,8 +135,9 @@ fn build(assets: cli.File, trace_files: [cli.File], how: Build, options: Options
   game = Game(catalog, read_traces(trace_files, catalog), options.disc(how.disc.bytes))
   limits = read_limits(game, how.limit, how.limits)
   layout = plan_within(game, limits)
+  sectors = padded_sectors(game, layout, 1)
   require_met(game, limits, layout) catch missed {
-    print_report(game, limits, layout)
+    print_report(game, limits, layout, sectors)
     fail missed
   }
 
@@ -142,7 +145,7 @@ fn build(assets: cli.File, trace_files: [cli.File], how: Build, options: Options
     _ = builder.write_volume(folder, game.catalog, layout, add)
 
     // Printing can fail the build, so it has to come before the last volume is replaced.
-    print_report(game, limits, layout)
+    print_report(game, limits, layout, sectors)
   })
 }
 
@@ -177,8 +180,9 @@ fn list(file: cli.File) {
   io.write_stdout(report.listing(opened.catalog, opened.layout))
 }
 
-fn print_report(game: Game, limits: Limits, layout: Layout) {
-  io.write_stdout("{report.summary(game, layout)}\n{report.comparison(game, limits, layout)}")
+fn print_report(game: Game, limits: Limits, layout: Layout, sectors: Int) {
+  summary = report.summary(game, layout, sectors)
+  io.write_stdout("{summary}\n{report.comparison(game, limits, layout)}")
 }
 
 fn read_asset(file: cli.File, name: Str, how: Read) {

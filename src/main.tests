@@ -619,3 +619,56 @@ test "every command refuses anything else after the last copy" with scenarios {
     }
   })
 }
+
+test "plan counts the zeros among the volume's sectors" with scenarios {
+  (options, share) = each(
+    ("--disc 4.7GB --block 32K", "32 of the disc's 2294921"),
+    ("--block 12K", "18 of the disc's 358400"),
+    ("--block 34K", "34 of the disc's 358400"),
+    ("--block 2K", "18 of the disc's 358400"),
+    ("--block 1M --disc 1M", "512 of the disc's 512"),
+  )
+  with_letters("a b", ["a b"], () => {
+    write_file("sizes", "2048 a\n30721 b\n")
+    expected = """
+      2 assets and 0 duplicates take {share} sectors.
+
+      level  alphabetical  seeks  planned  seeks  saved
+      t1          0.028 s      0  0.028 s      0   0.0%
+      total       0.028 s      0  0.028 s      0   0.0%
+
+      """
+    expect run_command("plan sizes t1 {options}") == CommandResult { stdout: expected }
+    expect run_command("plan sizes t1 {options} --list") == run_command("plan sizes t1 --list")
+  })
+}
+
+test "any other size of block is a wrong command line" with scenarios {
+  size = each("32KB", "0", "1K", "3K", "1026K", "2M", "big")
+  with_game(() => {
+    result = run_command("plan sizes cave --block {size}")
+    expect result.exit_code == 2 and result.stdout == ""
+    expect result.stderr.contains("--block has to be a multiple of 2K, from 2K to 1M")
+  })
+}
+
+test "the commands that read a volume don't take a block" with scenarios {
+  with_volume(_ => {
+    for command in volume_commands { expect run_command("{command} --block 2K").exit_code == 2 }
+  })
+}
+
+// With its duplicate, the volume fills the disc's 15 sectors. It would take 14 without it.
+test "a plan is refused if its zeros would run off the disc" with scenarios {
+  with_game(() => {
+    command = "plan sizes cave town {each("", "--list", "--limit 1ms")} --disc 30K"
+    expect run_command("{command} --block 4K") == refusal(
+      "in whole blocks the volume needs 16 sectors, and the disc has 15. "
+        + "To plan for only its whole blocks, give --disc 28K"
+    )
+    expect run_command("{command} --block 32K")
+      == refusal("in whole blocks the volume needs 16 sectors, and the disc has 15")
+    expect run_command("plan sizes cave town --disc 28K --block 4K").stdout
+      .starts_with("6 assets and 0 duplicates take 14 of the disc's 14 sectors.\n")
+  })
+}

@@ -1,10 +1,12 @@
 // The command line.
 import cli
 import settings
+import ./blocks { BlockSectors }
 import ./disc { ByteCount, Disc, Nanoseconds, Sectors, sector_bytes }
 import ./limits { GivenTime }
 
 const cd_size = Amount { bytes: 700 << 20 }
+const one_sector = Block { sectors: 1 }
 
 pub type Command =
   | plan(sizes: cli.File, traces: TraceFiles, Plan)  // plan from a list of sizes
@@ -15,10 +17,11 @@ pub type Command =
   | check(volume: cli.File)  // check the directory, and that each asset's copies are the same
 
 pub data Plan {
-  list: Bool,              // print where each copy would go, in place of the times
-  disc: Amount = cd_size,  // the disc's size
-  limit: GivenTime?,       // the longest that any trace may take to load
-  limits: cli.File?,       // a file of limits, with a time and a trace's name on each line
+  list: Bool,                 // print where each copy would go, in place of the times
+  disc: Amount = cd_size,     // the disc's size
+  block: Block = one_sector,  // pad the volume with zeros to a multiple of this size
+  limit: GivenTime?,          // the longest that any trace may take to load
+  limits: cli.File?,          // a file of limits, with a time and a trace's name on each line
 }
 
 pub data Build {
@@ -50,7 +53,7 @@ pub Options is cli.Cli {
 }
 
 Plan is cli.Cli {
-  disc as "--disc SIZE", limit as "--limit TIME", limits as "--limits FILE"
+  disc as "--disc SIZE", block as "--block SIZE", limit as "--limit TIME", limits as "--limits FILE"
 }
 
 Build is cli.Cli {
@@ -83,6 +86,23 @@ Amount is FromText {
     base: settings.SizeBase = if text.lower_ascii().ends_with("b") { :decimal } else { :binary }
     bytes = try ByteCount.of(try base.parse_size(text))
     if bytes == 0 { none } else { Amount { bytes } }
+  }
+}
+
+// The size that a drive writes at once. It's written like an Amount.
+pub data Block { sectors: BlockSectors }
+
+Block is Shown {
+  fn text(self) -> Text { "{Amount { bytes: @sectors * sector_bytes }}" }
+}
+
+Block is FromText {
+  misfit = "has to be a multiple of 2K, from 2K to 1M"
+
+  fn read(text: Str) -> Block? {
+    bytes = (try Amount.read(text)).bytes
+    if bytes % sector_bytes != 0 { return none }
+    Block { sectors: try BlockSectors.of(bytes / sector_bytes) }
   }
 }
 

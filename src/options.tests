@@ -23,3 +23,15 @@ expect bytes_in("4096") == 4096 and bytes_in("4096B") == 4096
 expect bytes_in("8TB") == 8_000_000_000_000 and bytes_in("8T") is none
 expect bytes_in("0.001PB") == 1_000_000_000_000
 expect bytes_in("0GB") is none and bytes_in("GB") is none and bytes_in("") is none
+
+test "a block is a whole number of sectors, from 2K to 1M" {
+  for sectors in 0..=600 {
+    expected: Int? = if 1 <= sectors <= 512 { sectors } else { none }
+    expect Block.read("{sectors * 2}K").map(block => Int(block.sectors)) == expected
+    for extra in [-1, 1, 1024] { expect Block.read("{sectors * 2048 + extra}") is none }
+  }
+}
+
+test "a block is written like a disc" {
+  expect Block.read(each("256000", "250k", "250KiB", "256KB", "0.256MB")) == Block { sectors: 125 }
+}

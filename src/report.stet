@@ -9,11 +9,10 @@ import ./limits { Limits }
 import ./overruns { Miss, overrun }
 import ./replay { Tally, load_level }
 
-pub fn summary(game: Game, layout: Layout) -> Text {
+pub fn summary(game: Game, layout: Layout, sectors: Int) -> Text {
   assets = game.catalog.assets.size.with_noun("asset", "assets")
   duplicates = (layout.order.size - game.catalog.assets.size).with_noun("duplicate", "duplicates")
-  used = directory.volume_sectors(game.catalog, layout.order)
-  "{assets} and {duplicates} take {used} of the disc's {game.disc.sectors} sectors.\n"
+  "{assets} and {duplicates} take {sectors} of the disc's {game.disc.sectors} sectors.\n"
 }
 
 // A table of the copies, in the order that they lie on the disc.
