@@ -2,6 +2,7 @@
 part proofs/builder
 
 import io
+import ./blocks { BlockSectors, padding_sectors }
 import ./catalog { Asset, Catalog }
 import ./directory { Listing, holds_for_longer }
 import ./disc { ByteCount, sector_bytes }
@@ -34,6 +35,7 @@ pub fn write_volume(
   folder: io.Folder,
   catalog: Catalog,
   layout: Layout,
+  block: BlockSectors,
   add: fn([u8]) fails io.Error,
 ) -> Written {
   proved require layout.is_of(catalog)
@@ -106,6 +108,9 @@ pub fn write_volume(
     proof one_more_copy(before, written, catalog, layout.order, copies, bytes)
     spec copies = copies + [bytes]
   }
+
+  padding = padding_sectors(directory.volume_sectors(catalog, layout.order), block)
+  put(List.filled(padding * sector_bytes, u8(0)), edit written, add)
 
   proof holds_for_longer(Listing { assets: catalog.assets, order: layout.order }, header, written)
   written

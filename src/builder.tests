@@ -14,7 +14,7 @@ test "each copy has its file's bytes, and then zeros" (
   catalog = list_assets(folder)
   order = complete_order(picks)
   var volume = List<u8>()
-  _ = write_volume(folder, catalog, Layout(catalog, order), bytes => volume.extend(bytes))
+  _ = write_volume(folder, catalog, Layout(catalog, order), 1, bytes => volume.extend(bytes))
 
   var expected = directory.encode(catalog, order)
   for asset in order {
@@ -27,12 +27,30 @@ test "each copy has its file's bytes, and then zeros" (
   expect volume.size == directory.volume_sectors(catalog, order) * 2048
 }
 
+test "a block only adds the fewest zeros that fill it" (
+  sizes: [Bytes; asset_count],
+  picks: List<Pick>,
+  block: BlockSectors,
+) {
+  for asset, size in sizes { Fs.files["assets/{asset}"] = contents_of(asset, size) }
+
+  folder = io.Folder.open_to_read("assets")
+  catalog = list_assets(folder)
+  layout = Layout(catalog, complete_order(picks))
+  var expected = List<u8>(), volume = List<u8>()
+  _ = write_volume(folder, catalog, layout, 1, bytes => expected.extend(bytes))
+  while expected.size % (block * 2048) != 0 { expected.grow_by(2048, 0) }
+
+  _ = write_volume(folder, catalog, layout, block, bytes => volume.extend(bytes))
+  expect volume == expected
+}
+
 test "copies are the same even if the file is edited between them" {
   Fs.files["assets/a"] = copy "old".bytes
   folder = io.Folder.open_to_read("assets")
   catalog = list_assets(folder)
   var volume = List<u8>()
-  _ = write_volume(folder, catalog, Layout(catalog, [0, 0]), bytes => {
+  _ = write_volume(folder, catalog, Layout(catalog, [0, 0]), 1, bytes => {
     volume.extend(bytes)
     if volume.size > 2048 { io.save("assets/a", "new") }
   })
@@ -46,7 +64,7 @@ test "a file that's read in chunks is whole, wherever it ends" {
   folder = io.Folder.open_to_read("assets")
   catalog = list_assets(folder)
   var volume = List<u8>()
-  _ = write_volume(folder, catalog, Layout(catalog, [0]), bytes => volume.extend(bytes))
+  _ = write_volume(folder, catalog, Layout(catalog, [0]), 1, bytes => volume.extend(bytes))
   expect volume[2048..] == contents_of(0, size) + List.filled(size.round_up(2048) - size, u8(0))
 }
 
@@ -56,7 +74,7 @@ test "a file that's rewritten while it's read is refused, even at the same size"
   folder = io.Folder.open_to_read("assets")
   catalog = list_assets(folder)
   var size = 0
-  expect write_volume(folder, catalog, Layout(catalog, [0]), bytes => {
+  expect write_volume(folder, catalog, Layout(catalog, [0]), 1, bytes => {
     size += bytes.size
     if size == 2048 + chunk_bytes {
       _ = tasks.sleep(1s)
@@ -71,5 +89,5 @@ test "a file whose size has changed since the plan is refused" {
   catalog = list_assets(folder)
   io.save("assets/a", each("ab", "abcd"))
   layout = Layout(catalog, List.filled(each(1, 2), u32(0)))
-  expect write_volume(folder, catalog, layout, _ => {}) fails io.Error { reason: :changed, .. }
+  expect write_volume(folder, catalog, layout, 1, _ => {}) fails io.Error { reason: :changed, .. }
 }

@@ -100,13 +100,13 @@ fn build(assets: cli.File, trace_files: [cli.File], how: Build, options: Options
 
   // What it writes is the plan, and fits the disc that the command line gave.
   claim if succeeds { builder.write_volume returned _ }
-  claim before builder.write_volume(_, catalog, layout, _) {
+  claim before builder.write_volume(_, catalog, layout, _, _) {
     any plan_within(game, _) returned planned {
       identical(game.catalog, catalog) and planned.order == layout.order
     }
   }
 
-  claim before builder.write_volume(_, catalog, layout, _) {
+  claim before builder.write_volume(_, catalog, layout, _, _) {
     volume_size(catalog, layout.order) * 2048 <= how.disc.bytes
       and has_every_asset(catalog, layout.order)
   }
@@ -135,14 +135,14 @@ fn build(assets: cli.File, trace_files: [cli.File], how: Build, options: Options
   game = Game(catalog, read_traces(trace_files, catalog), options.disc(how.disc.bytes))
   limits = read_limits(game, how.limit, how.limits)
   layout = plan_within(game, limits)
-  sectors = padded_sectors(game, layout, 1)
+  sectors = padded_sectors(game, layout, how.block.sectors)
   require_met(game, limits, layout) catch missed {
     print_report(game, limits, layout, sectors)
     fail missed
   }
 
   io.save_with(how.out.path(), add => {
-    _ = builder.write_volume(folder, game.catalog, layout, add)
+    _ = builder.write_volume(folder, game.catalog, layout, how.block.sectors, add)
 
     // Printing can fail the build, so it has to come before the last volume is replaced.
     print_report(game, limits, layout, sectors)

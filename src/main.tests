@@ -149,10 +149,15 @@ test "an asset that no level reads goes after the packs" with scenarios {
   })
 }
 
-test "build writes the packs too" with scenarios {
+fn with_animals(scene: fn()) {
   with_letters("a b c d", ["b a c", "d b c"], () => {
     for name in ["ant", "bee", "cat", "dog"] { write_file("assets/{name[..1]}", "{name}\n") }
+    scene()
+  })
+}
 
+test "build writes the packs too" with scenarios {
+  with_animals(() => {
     report = """
       4 assets and 2 duplicates take 7 of the disc's 7 sectors.
 
@@ -645,8 +650,9 @@ test "plan counts the zeros among the volume's sectors" with scenarios {
 
 test "any other size of block is a wrong command line" with scenarios {
   size = each("32KB", "0", "1K", "3K", "1026K", "2M", "big")
+  command = each("plan sizes cave", "build assets cave -o game.vol")
   with_game(() => {
-    result = run_command("plan sizes cave --block {size}")
+    result = run_command("{command} --block {size}")
     expect result.exit_code == 2 and result.stdout == ""
     expect result.stderr.contains("--block has to be a multiple of 2K, from 2K to 1M")
   })
@@ -670,5 +676,78 @@ test "a plan is refused if its zeros would run off the disc" with scenarios {
       == refusal("in whole blocks the volume needs 16 sectors, and the disc has 15")
     expect run_command("plan sizes cave town --disc 28K --block 4K").stdout
       .starts_with("6 assets and 0 duplicates take 14 of the disc's 14 sectors.\n")
+  })
+}
+
+test "a volume that's built with a block reads back" with scenarios {
+  with_animals(() => {
+    report = """
+      4 assets and 2 duplicates take 16 of the disc's 32 sectors.
+
+      level  alphabetical  seeks  planned  seeks  saved
+      t1          0.305 s      3  0.005 s      0  98.4%
+      t2          0.205 s      2  0.105 s      1  48.8%
+      total       0.510 s      5  0.110 s      1  78.4%
+
+      """
+    expect run_command("build assets t1 t2 --disc 64K --block 32K -o game.vol")
+      == CommandResult { stdout: report }
+
+    listing = """
+      sector  bytes  copies  asset
+           1      4       2  b
+           2      4       1  a
+           3      4       2  c
+           4      4       1  d
+           5      4       2  b
+           6      4       2  c
+
+      """
+    expect run_command("list game.vol") == CommandResult { stdout: listing }
+    expect run_command("read game.vol c --head 15")
+      == CommandResult { stdout: "cat\n", stderr: "reading the copy at sector 6\n" }
+
+    times = """
+      level  alphabetical  seeks  planned  seeks  saved    limit  over
+      t1          0.305 s      3  0.005 s      0  98.4%  0.110 s     -
+      t2          0.205 s      2  0.105 s      1  48.8%  0.110 s     -
+      total       0.510 s      5  0.110 s      1  78.4%        -     -
+
+      """
+    expect run_command("replay game.vol t1 t2 --limit 110ms") == CommandResult { stdout: times }
+    expect run_command("check game.vol")
+      == CommandResult { stdout: "The directory is sound, and each asset's copies are the same.\n" }
+  })
+}
+
+// Without its padding, the volume takes 7 sectors.
+test "build pads the usual volume if that fits, and else leaves the last one" with scenarios {
+  disc = each(7, 8, 9, 512)
+  (block, padded) = each((1, 7), (2, 8), (3, 9), (7, 7), (512, 512))
+  with_animals(() => {
+    options = "t1 t2 --disc {disc * 2}K"
+    expect run_command("build assets {options} -o game.vol").exit_code == 0
+    usual = read_file_bytes("game.vol") else panic("no volume")
+
+    result = run_command("build assets {options} --block {block * 2}K -o game.vol")
+    expect result == run_command("plan sizes {options} --block {block * 2}K")
+    expect result.exit_code == if padded <= disc { 0 } else { 1 }
+    zeros = if padded <= disc { (padded - 7) * 2048 } else { 0 }
+    expect read_file_bytes("game.vol") == usual + List.filled(zeros, u8(0))
+  })
+}
+
+test "a build that misses a limit still counts its zeros" with scenarios {
+  with_animals(() => {
+    result = run_command("build assets t1 t2 --block 32K --limit 1ms -o game.vol")
+    expect result.exit_code == 3 and result.stdout.contains(" take 16 of ")
+    expect read_file("game.vol") is none
+  })
+}
+
+test "whatever fails, a padded volume is the old one or the new one" with scenarios {
+  with_animals(() => {
+    expect run_command("build assets t1 t2 -o game.vol").exit_code == 0
+    check_all_or_nothing("build assets t1 t2 --block 32K -o game.vol")
   })
 }

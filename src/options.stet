@@ -25,10 +25,11 @@ pub data Plan {
 }
 
 pub data Build {
-  out: cli.File,           // the volume to write
-  disc: Amount = cd_size,  // the disc's size
-  limit: GivenTime?,       // the longest that any trace may take to load
-  limits: cli.File?,       // a file of limits, with a time and a trace's name on each line
+  out: cli.File,              // the volume to write
+  disc: Amount = cd_size,     // the disc's size
+  block: Block = one_sector,  // pad the volume with zeros to a multiple of this size
+  limit: GivenTime?,          // the longest that any trace may take to load
+  limits: cli.File?,          // a file of limits, with a time and a trace's name on each line
 }
 
 pub data Replay {
@@ -59,6 +60,7 @@ Plan is cli.Cli {
 Build is cli.Cli {
   out as "-o --out VOLUME",
   disc as "--disc SIZE",
+  block as "--block SIZE",
   limit as "--limit TIME",
   limits as "--limits FILE"
 }

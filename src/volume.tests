@@ -17,7 +17,7 @@ fn check_reading(sizes: [Int], order: [u32], folders: Str) {
   folder = io.Folder.open_to_read("assets")
   catalog = list_assets(folder)
   io.save_with("game.vol", add => {
-    _ = write_volume(folder, catalog, Layout(catalog, order), add)
+    _ = write_volume(folder, catalog, Layout(catalog, order), 1, add)
   })
 
   directory_bytes = 28 + sizes.size * (13 + folders.size) + order.size * 4
@@ -73,7 +73,7 @@ fn write_duplicates() {
   folder = io.Folder.open_to_read("assets")
   catalog = list_assets(folder)
   io.save_with("game.vol", add => {
-    _ = write_volume(folder, catalog, Layout(catalog, [0, 1, 0, 1, 0]), add)
+    _ = write_volume(folder, catalog, Layout(catalog, [0, 1, 0, 1, 0]), 1, add)
   })
 }
 
@@ -91,7 +91,7 @@ test "check finds a change in any one of many copies" {
   folder = io.Folder.open_to_read("assets")
   catalog = list_assets(folder)
   io.save_with("game.vol", add => {
-    _ = write_volume(folder, catalog, Layout(catalog, List.filled(20, u32(0))), add)
+    _ = write_volume(folder, catalog, Layout(catalog, List.filled(20, u32(0))), 1, add)
   })
 
   sector = each(1..21)
