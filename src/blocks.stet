@@ -3,6 +3,7 @@ import ./directory { volume_sectors }
 import ./disc { sector_bytes }
 import ./game { Game }
 import ./layout { Layout }
+import ./rules { padded_size }
 
 // A block's size in sectors, from 2K to 1M.
 pub type BlockSectors = Int where 1 <= it <= 512
@@ -23,6 +24,9 @@ NoRoomToPad is Shown {
 
 // The sectors that the volume takes with its padding. Fails if that's more than the disc has.
 pub fn padded_sectors(game: Game, layout: Layout, block: BlockSectors) -> Int {
+  claim fails == (padded_size(game.catalog, layout.order, block) > game.disc.sectors)
+  claim if succeeds { result == padded_size(game.catalog, layout.order, block) }
+
   used = volume_sectors(game.catalog, layout.order)
   needed = used + padding_sectors(used, block)
   if needed > game.disc.sectors {

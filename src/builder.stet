@@ -8,7 +8,10 @@ import ./directory { Listing, holds_for_longer }
 import ./disc { ByteCount, sector_bytes }
 import ./layout { Layout }
 import ./output { Written, put }
-import ./rules { are_copies_identical, copy_in, copy_sectors, disc_sector, volume_size }
+import ./rules {
+  are_copies_identical, are_zeros_from, copy_end, copy_in, copy_sectors, disc_sector, padded_size,
+  volume_size,
+}
 
 const chunk_bytes = 1 << 16
 
@@ -39,12 +42,25 @@ pub fn write_volume(
   add: fn([u8]) fails io.Error,
 ) -> Written {
   proved require layout.is_of(catalog)
-  claim if succeeds { result.size == volume_size(catalog, layout.order) * 2048 }
+  claim if succeeds {
+    result.size == padded_size(catalog, layout.order, block) * 2048
+  }
+
   claim if succeeds {
     Listing { assets: catalog.assets, order: layout.order }.is_at_start_of(result)
   }
 
   claim if succeeds { are_copies_identical(result, catalog, layout.order) }
+
+  // It's whole blocks, with less than one block added, and only zeros follow the last copy.
+  claim if succeeds { result.size % 2048 == 0 and result.size / 2048 % block == 0 }
+  claim if succeeds {
+    0 <= result.size / 2048 - volume_size(catalog, layout.order) < block
+  }
+
+  claim if succeeds and copy_end(catalog, layout.order, layout.order.size - 1) is some(end) {
+    are_zeros_from(result, end)
+  }
 
   // If a file doesn't change meanwhile, each of its copies has its bytes.
   claim never uses files except [files.read, add]
@@ -66,6 +82,10 @@ pub fn write_volume(
   for slot, number in layout.order {
     invariant copies.size == slot and has_copies(written, catalog, layout.order, copies)
     invariant header.is_prefix_of(written) and are_alike(layout.order, copies, held)
+    invariant if copy_end(catalog, layout.order, slot - 1) is some(end) {
+      are_zeros_from(written, end)
+    }
+
     invariant every contents: List<u8> {
       every done, bytes in copies {
         if io.holds(folder.name_of(catalog.assets[layout.order[done]].name), contents) {

@@ -14,7 +14,7 @@ import ./limits { GivenTime, Limits, common_limits, parse_limits }
 import ./options { Build, Options, Plan, Read, Replay }
 import ./overruns { Missed, require_met }
 import ./report
-import ./rules { has_every_asset, meets_limits, volume_size }
+import ./rules { has_every_asset, meets_limits, padded_size }
 import ./traces { Traces, parse_trace }
 import ./volume { Fault, Volume }
 
@@ -74,6 +74,13 @@ fn plan(sizes: cli.File, trace_files: [cli.File], how: Plan, options: Options) {
     }
   }
 
+  // Nor does it succeed unless that plan fits the disc in whole blocks.
+  claim if succeeds {
+    any plan_within(game, _) returned layout {
+      padded_size(game.catalog, layout.order, how.block.sectors) * 2048 <= how.disc.bytes
+    }
+  }
+
   catalog = read_sizes(sizes)
   game = Game(catalog, read_traces(trace_files, catalog), options.disc(how.disc.bytes))
   limits = read_limits(game, how.limit, how.limits)
@@ -98,7 +105,7 @@ fn build(assets: cli.File, trace_files: [cli.File], how: Build, options: Options
 
   claim before io.save_with(path, _, _) { is_limits_file(path, how.limits) returned false }
 
-  // What it writes is the plan, and fits the disc that the command line gave.
+  // What it writes is the plan, in the blocks that the command line gave, and fits its disc.
   claim if succeeds { builder.write_volume returned _ }
   claim before builder.write_volume(_, catalog, layout, _, _) {
     any plan_within(game, _) returned planned {
@@ -106,8 +113,9 @@ fn build(assets: cli.File, trace_files: [cli.File], how: Build, options: Options
     }
   }
 
-  claim before builder.write_volume(_, catalog, layout, _, _) {
-    volume_size(catalog, layout.order) * 2048 <= how.disc.bytes
+  claim before builder.write_volume(_, catalog, layout, block, _) {
+    block == how.block.sectors
+      and padded_size(catalog, layout.order, block) * 2048 <= how.disc.bytes
       and has_every_asset(catalog, layout.order)
   }
 

@@ -27,9 +27,23 @@ pub spec fn disc_sector(catalog: Catalog, order: [u32], slot: Int) -> Int {
   directory_sectors(catalog, order.size) + row_of(catalog, order).start(slot)
 }
 
-// The sectors that a volume takes, with its directory and padding.
+// The sectors that a volume takes, from its directory to the end of its last copy's sector.
 pub spec fn volume_size(catalog: Catalog, order: [u32]) -> Int {
   directory_sectors(catalog, order.size) + data_sectors(catalog, order)
+}
+
+// The same, with the zeros that end it on a block of this many sectors.
+pub spec fn padded_size(catalog: Catalog, order: [u32], block: Int) -> Int {
+  if block <= 0 { 0 } else { (volume_size(catalog, order) + block - 1) / block * block }
+}
+
+pub spec fn are_zeros_from(volume: [u8], start: Int) -> Bool {
+  every at, byte in volume { at < start or byte == 0 }
+}
+
+// Where the bytes of the copy in this slot end.
+pub spec fn copy_end(catalog: Catalog, order: [u32], slot: Int) -> Int? {
+  disc_sector(catalog, order, slot) * 2048 + (try catalog.assets.get(try order.get(slot))).bytes
 }
 
 // The bytes of the copy in this slot of a volume.
