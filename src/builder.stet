@@ -9,8 +9,8 @@ import ./disc { ByteCount, sector_bytes }
 import ./layout { Layout }
 import ./output { Written, put }
 import ./rules {
-  are_copies_identical, are_zeros_from, copy_end, copy_in, copy_sectors, disc_sector, padded_size,
-  volume_size,
+  are_copies_identical, are_zeros_from, copy_end, copy_in, copy_sectors, disc_sector, ends_soundly,
+  padded_size, volume_size,
 }
 
 const chunk_bytes = 1 << 16
@@ -61,6 +61,9 @@ pub fn write_volume(
   claim if succeeds and copy_end(catalog, layout.order, layout.order.size - 1) is some(end) {
     are_zeros_from(result, end)
   }
+
+  // The file system accepts that padding.
+  claim if succeeds { ends_soundly(result, volume_size(catalog, layout.order)) }
 
   // If a file doesn't change meanwhile, each of its copies has its bytes.
   claim never uses files except [files.read, add]

@@ -41,6 +41,13 @@ pub spec fn are_zeros_from(volume: [u8], start: Int) -> Bool {
   every at, byte in volume { at < start or byte == 0 }
 }
 
+// Whether a file has these sectors, and then only whole sectors of zeros, less than 1M of them.
+pub spec fn ends_soundly(volume: [u8], sectors: Int) -> Bool {
+  volume.size % 2048 == 0
+    and 0 <= volume.size / 2048 - sectors < 512
+    and are_zeros_from(volume, sectors * 2048)
+}
+
 // Where the bytes of the copy in this slot end.
 pub spec fn copy_end(catalog: Catalog, order: [u32], slot: Int) -> Int? {
   disc_sector(catalog, order, slot) * 2048 + (try catalog.assets.get(try order.get(slot))).bytes

@@ -5,7 +5,9 @@ import ./directory { Damage, Listing }
 import ./disc { Sectors, max_sectors, sector_bytes }
 import ./layout { Layout }
 import ./output { Written, put }
-import ./rules { copy_in, directory_sectors, disc_sector, has_every_asset, volume_size }
+import ./rules {
+  copy_in, directory_sectors, disc_sector, ends_soundly, has_every_asset, volume_size,
+}
 
 const chunk_bytes = 1 << 20
 
@@ -59,6 +61,23 @@ pub fn open(path: Path) -> Volume {
     }
   }
 
+  // It refuses a volume that's cut short, or is followed by anything but its padding.
+  claim every volume: List<u8> {
+    if succeeds and io.holds(path.display(), volume) { ends_soundly(volume, result.sectors) }
+  }
+
+  // Padding is never the reason that a volume is refused.
+  claim every volume: List<u8> {
+    if io.holds(path.display(), volume) {
+      if (any read_directory(_) returned contents {
+        sectors = volume_size(contents.catalog, contents.order)
+        sectors <= max_sectors and ends_soundly(volume, sectors)
+      }) {
+        succeeds or fails io.Error
+      }
+    }
+  }
+
   file = io.open(path)
   contents = read_directory(file) catch Damage(damage) { fail Fault.damaged(damage) }
 
@@ -90,6 +109,17 @@ fn read_directory(file: io.File) -> directory.Directory {
 
 // Fails unless the file has this many sectors, and then at most some whole sectors of zeros.
 fn check_end(file: io.File, sectors: Int) {
+  claim if succeeds { sectors <= max_sectors }
+  claim every volume: List<u8> {
+    if succeeds and io.holds(file.name, volume) { ends_soundly(volume, sectors) }
+  }
+
+  claim every volume: List<u8> {
+    if io.holds(file.name, volume) and ends_soundly(volume, sectors) and sectors <= max_sectors {
+      succeeds or fails io.Error
+    }
+  }
+
   found = file.size()
   if sectors > max_sectors { fail Fault.wrong_size(found, sectors) }
 
