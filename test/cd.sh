@@ -22,3 +22,12 @@ grep -q 'sector 2$' first
 grep -q 'sector 178695$' second
 "$PROGRAM" read game.vol town-out 2> err | cmp - assets/town-out
 rm game.vol
+
+# The largest block adds 501 sectors of zeros.
+"$PROGRAM" build assets cave town --block 1M -o game.vol > report
+grep -q '^5 assets and 1 duplicate take 357888 of ' report
+[ "$(wc -c < game.vol)" -eq $((699 << 20)) ]
+tail -c $((501 * 2048)) game.vol | cmp -n $((501 * 2048)) - /dev/zero
+"$PROGRAM" check game.vol > out
+"$PROGRAM" read game.vol town-out 2> err | cmp - assets/town-out
+rm game.vol

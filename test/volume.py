@@ -78,3 +78,21 @@ for name in rng.sample([name for name in names if len(starts[name]) > 1], 30):
 # The planner runs on all cores, and that mustn't show in the volume.
 discplan("build", "assets", *traces, "--disc", disc_bytes, "-o", "again.vol")
 assert Path("again.vol").read_bytes() == volume
+
+# On a disc of whole blocks, the padding always fits, and only adds zeros.
+for block in [6 << 10, 32 << 10, 1 << 20]:
+    options = [*traces, "--disc", disc_bytes + -disc_bytes % block]
+    discplan("build", "assets", *options, "-o", "plain.vol")
+    report = discplan("build", "assets", *options, "--block", block, "-o", "padded.vol").stdout
+    plain, padded = Path("plain.vol").read_bytes(), Path("padded.vol").read_bytes()
+    assert padded == plain + bytes(-len(plain) % block)
+    assert f" take {len(padded) // 2048} of ".encode() in report
+
+    # The same zeros may be added by hand, up to the last sector under 1M.
+    Path("by hand.vol").write_bytes(plain + bytes((1 << 20) - 2048))
+    last_copy = ["read", parse(plain)[2][-1], "--head", len(padded) // 2048]
+    for command, *rest in [["list"], ["check"], ["replay", *traces], last_copy]:
+        wanted = discplan(command, "plain.vol", *rest)
+        for name in ["padded.vol", "by hand.vol"]:
+            answer = discplan(command, name, *rest)
+            assert (answer.stdout, answer.stderr) == (wanted.stdout, wanted.stderr)
