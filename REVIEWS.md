@@ -58,3 +58,84 @@ These break no rule, but could hurt a user. README.md or NOTES.md names the firs
 5. **`build` replaces whatever file `-o` names, if it isn't an input.** If the volume's name is left
    out, as in `build assets -o levels/*.txt`, the first trace is overwritten. The volume is planned
    without that level, and the exit code is 0.
+
+## 2027-01-08, a second look
+
+The code is the same, so the bug above is still there. Two more were found. One is slow planning with
+limits, and the other is a rare kind of file name. No panic or lost volume was seen.
+
+**What was tried**
+- 24,500 random games whose levels repeat, reverse and interleave their reads, with up to 400 assets,
+  discs up to 8T, and drives at the edge of 36 years. A separate model judged each refusal, and each
+  plan with and without limits: its fit, total, overrun and exit code, and up to five of its
+  duplicates. Those that were run again on one core gave the same plan.
+- The planning time of about 30 more shapes, and of about 800 random games of up to 30,000 reads.
+- A dozen games, each under a range of limits, to compare the answers.
+- A volume of 8.7 GB, with two copies of a 4.35 GB asset. Both read back exactly, and `check` found
+  one changed byte near the end.
+- Writes that fail early or at the last byte, 3,000 folders with only 32 open files allowed, folders
+  300 deep, a volume among the assets, and closed or full outputs.
+- Ways to disguise an input as `-o`, odd spellings of sizes and times, repeated options, and traces
+  in UTF-16 or with bare CRs.
+
+This games.py writes the games below, as `python3 games.py KIND ASSETS LEVELS READS` in an empty
+folder:
+
+    import random, sys
+    kind, (n, levels, reads) = sys.argv[1], map(int, sys.argv[2:])
+    r = random.Random(1)
+    props = [random.Random(p).sample(range(300), 75) for p in range(5)]
+    level = {
+        "props": lambda: list(range(300, n)) + sum(r.choices(props, k=reads // 75), []),
+        "any": lambda: r.choices(range(n), k=reads),
+        "cycle": lambda: [a % n for a in range(reads)],
+    }[kind]
+    open("sizes", "w").write("".join(f"20000 a{a:05}\n" for a in range(n)))
+    for k in range(levels):
+        open(f"t{k:02}", "w").write("".join(f"a{a:05}\n" for a in level()))
+
+### Bug: a limit takes planning from 0.2 s to two minutes
+- **Input:** `python3 games.py props 5300 5 15000`, and then
+  `discplan plan sizes t* --disc 4.7GB --limit 340s`. The game has 106 MB. Each of five levels reads
+  the same 5,000 assets, and then 200 props of five kinds, each of which reads its 75 assets again.
+  The limit is 3% under the slowest level's usual time, and isn't called impossible.
+- **The right answer:** a plan within seconds. It takes 0.2 s without the limit, and README.md gives
+  up to 28 times that. The ticket says that the bound of 30 times needn't be enforced, but this is
+  over 500 times. With the same limit on the default disc, it takes 0.5 s to reach the very same
+  total, overrun and number of duplicates.
+- **What it did:** it printed nothing for 112 s in one run and 145 s in another, on four otherwise
+  idle cores, and exited with 3. Unlike the first review's game, this one is slow only with a limit.
+- **Others like it,** on the same disc: ten such levels took 190 s, against 0.4 s with no limit.
+  Fifty levels that each read 2,000 assets from four queues, taking turns at random, took 86 s with
+  `--limit 2m`, against 0.2 s.
+
+### Bug, minor: a trace can't use some valid file names
+- **Input:** a file whose name is valid UTF-8, and has one of the private-use characters from
+  U+10FE80 to U+10FEFF. Few users will have one.
+
+      mkdir assets; echo hi > "assets/$(printf 'x\364\217\273\251')"; ls assets > trace
+      discplan build assets trace -o game.vol
+
+- **The right answer:** a volume, since an asset's name is its path, and the trace has exactly that.
+  NOTES.md only changes the bytes of a name that aren't UTF-8.
+- **What it did:** it exited with 1, saying `line 1: there's no asset named x\x{e9}`. If no trace
+  reads the file, the build succeeds, and the directory gives it a name of 17 bytes in place of its 5.
+
+### For the owner to decide
+These break no rule, but could hurt a user. README.md or NOTES.md allows for all but the third.
+1. **Loosening a limit can make a build fail.** With `games.py any 1000 20 1000` on the default disc,
+   `--limit 40s` is met, and so are 50s, 60s and 70s. `--limit 80s` exits with 3, with four levels
+   over and two thirds of the disc unused, and `build` writes no volume. The volume that's built for
+   40s passes `replay --limit 80s`. A user who misses a limit would cut assets, and wouldn't think to
+   ask for a tighter one.
+2. **A level that rereads its assets can be planned six times slower than it need be,** with 99% of
+   the disc unused. `games.py any 50 1 2000` gets 200.713 s and 1,672 seeks. With `--limit 1m`, the
+   program itself finds 33.333 s and no seeks.
+3. **If `--limits` is given twice, the first file is ignored without a word.** With `1ms level` in a
+   and `1h level` in b, `build` with `--limits a --limits b` exits with 0. `--limit` and `--disc`
+   also take their last value, but here a studio with two files of limits could ship a slow level.
+4. **Two assets that are read in turn are slow to plan,** like README.md's one asset that's read many
+   times in a row. `games.py cycle 2 1 20000` took 12 s, and `cycle 2 1 60000` took 155 s or more
+   with `--disc 4.7GB`.
+5. **An asset whose whole name is white space is never counted as read,** since its lines in a trace
+   are blank. A level that reads three such files of 100 KB takes 0.000 s, and meets `--limit 0s`.
